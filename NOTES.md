@@ -1,0 +1,15 @@
+# Notes
+
+## Open questions
+- **How is an out-of-range value flagged?** SPEC.md doesn't say. Here a field of all ones is the flag, so it costs no extra bit unless a range fills its width. An on/off reading therefore takes 2 bits, and 0 to 4095 takes 13. The flag doesn't say which end of the range was passed.
+- **In what unit is a rate given?** Here it's an interval in frames: 4 means at least once in any 4 frames in a row.
+- **May a reading move about, or come at uneven gaps?** Here it may not: the old table gives it one position, one period and one phase. A few sets of readings would fit a smaller frame if it could.
+- **What can the old ground station take?** SPEC.md gives no format, so the one in legacy/beacon.h was made up for it: up to 2,048 bits in a frame (one AX.25 packet), 256 frames in a cycle and 32 bits in a reading.
+
+## Rules that must always hold
+1. No two readings share a bit in the same frame, and none lies on the frame counter or past the frame's end.
+2. Every reading arrives within its allowed interval, including across the cycle's end.
+3. Readings that must be sampled together travel in the same frames.
+4. An out-of-range value arrives as a flag, and never as some other value. A value in range arrives exactly.
+5. The old ground decoder reads every frame that we write as we meant it.
+6. On the old hand-made layout, our frames are the old encoder's, byte for byte.
