@@ -1,0 +1,53 @@
+// What the students ask for of each sensor reading, and how its value becomes a field's code.
+import csv
+
+// A name goes into C source and CSV as it is, so it has nothing that would need escaping.
+const name_characters = ascii_set_where(c => c is 'a'..='z' | 'A'..='Z' | '0'..='9' | '_')
+
+pub type Name = Text where is_name(it), "must be letters, digits and underscores"
+pub type Width = Int where 1 <= it <= 32  // The old decoder reads no wider.
+pub type Interval = Int where it >= 1
+
+fn is_name(text: Str) -> Bool {
+  not text.is_empty() and text.bytes.all(c => name_characters.has(c))
+}
+
+pub data Reading {
+  name: Name,
+  width: Width,
+  interval: Interval,  // It has to be in one of any this many frames in a row.
+  low: Int,
+  high: Int,
+  group: Name? = none,  // Readings in the same group are sampled together.
+}
+  where low <= high, "low is above high",
+    has_room(width, low, high), "width is too small for low to high and the out-of-range flag"
+
+Reading is csv.Csv
+
+// The code that means "out of range" is all ones.
+pub fn flag(width: Width) -> Int { (1 << width) - 1 }
+
+fn has_room(width: Width, low: Int, high: Int) -> Bool { i128(high) - low < flag(width) }
+
+pub fn Reading.allows(self, value: Int) -> Bool { @low <= value <= @high }
+
+pub fn Reading.code(self, value: Int) -> u64 {
+  // A value in range can be recovered exactly, and only the others are flagged.
+  claim if @low <= value <= @high { @low + result == value }
+  claim (result == (1 << @width) - 1) == (value < @low or value > @high)
+
+  // No code is too large for its field, so none loses its top bits.
+  claim result < 1 << @width
+
+  u64(if @allows(value) { value - @low } else { flag(@width) })
+}
+
+pub fn Reading.is_sampled_with(self, other: Reading) -> Bool {
+  @group is not none and @group == other.group
+}
+
+// Reads a CSV file whose columns are named after Reading's fields.
+pub fn parse(text: Str) -> List<Reading> {
+  csv.decode<Reading>(text, ',', csv.RecordOptions { trim_cells: true })
+}

@@ -1,0 +1,40 @@
+const header = "name,width,interval,low,high,group\n"
+
+fn problem_in(text: Str) -> Text {
+  _ = parse(text) catch e { return "{e}" }
+  "none"
+}
+
+test "the ends of a range are values, and what's past them is the flag" {
+  celsius = Reading { name: "t", width: 8, interval: 1, low: -40, high: 214 }
+  expect celsius.code(-40) == 0 and celsius.code(214) == 254
+  expect celsius.code(each(-41, 215, 216, Int.min_value(), Int.max_value())) == 255
+}
+
+test "the widest field doesn't wrap" {
+  seconds = Reading { name: "s", width: 32, interval: 1, low: 0, high: 0xffff_fffe }
+  expect seconds.code(0xffff_fffe) == 0xffff_fffe
+  expect seconds.code(1 << 32) == 0xffff_ffff
+}
+
+test "spaces around a cell don't make another group" {
+  expect parse(header + "x, 4, 2, -1, 9, imu \ny,2,8,0,1,\n") == [
+    Reading { name: "x", width: 4, interval: 2, low: -1, high: 9, group: "imu" },
+    Reading { name: "y", width: 2, interval: 8, low: 0, high: 1 },
+  ]
+}
+
+test "a range has to leave a code for the flag" {
+  expect problem_in(header + "a,8,1,0,254,") == "none"
+  range = each("0,255", "-9223372036854775808,9223372036854775807")
+  expect problem_in(header + "a,8,1,{range},").contains("width is too small")
+}
+
+test "a reading that makes no sense is refused, with its line" {
+  row = each("a,0,1,0,0,", "a,33,1,0,0,", "a,4,0,0,0,", "a,4,1,1,0,", "a b,4,1,0,0,", ",4,1,0,0,")
+  expect problem_in(header + row).contains("line 2")
+}
+
+test "a misspelled group column doesn't silently break up the groups" {
+  expect problem_in("name,width,interval,low,high,Groups\na,4,1,0,1,imu").contains("group")
+}
