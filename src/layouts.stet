@@ -1,0 +1,201 @@
+// Which bits each reading has, and in which frames. The planner, a file and the old C table all
+// only propose slots: `Layout.checked` decides, and the claims say what it lets through.
+import ./readings { Name, Reading }
+
+// These limits are the old decoder's.
+pub const max_frame_bits = 2048
+pub const max_cycle = 256
+
+pub type FrameBits = Int where 1 <= it <= max_frame_bits
+pub type Offset = Int where 0 <= it < max_frame_bits
+pub type Period = Int where 1 <= it <= max_cycle
+pub type Turn = Int where 0 <= it < max_cycle  // A frame's place in the cycle.
+
+pub data Slot { reading: Reading, offset: Offset, period: Period, phase: Turn }
+
+pub type Layout {
+  pub readonly frame_bits: FrameBits,
+  pub readonly cycle: Period,
+  pub readonly slots: List<Slot>,
+}
+  // Every reading lies after the counter, and inside the frame.
+  claim counter_bits(@cycle) <= @frame_bits
+  claim every slot in @slots {
+    counter_bits(@cycle) <= slot.offset and slot.offset + slot.reading.width <= @frame_bits
+  }
+
+  // No two readings share a bit in the same frame.
+  claim every i in 0..@slots.size {
+    every j in 0..i { share_no_bit(@slots[i], @slots[j], @cycle) }
+  }
+
+  // Each reading recurs within its interval.
+  claim every slot in @slots { is_never_late(slot, @cycle) }
+
+  // Readings of one group travel together.
+  claim every i in 0..@slots.size {
+    every j in 0..i { keep_group(@slots[i], @slots[j], @cycle) }
+  }
+
+// The claims count frames from the first one ever sent, so they run on across the cycle's end.
+pub spec fn is_in_frame(slot: Slot, cycle: Period, frame: Int) -> Bool {
+  frame % cycle % slot.period == slot.phase
+}
+
+spec fn uses_bit(slot: Slot, cycle: Period, frame: Int, bit: Int) -> Bool {
+  is_in_frame(slot, cycle, frame) and slot.offset <= bit < slot.offset + slot.reading.width
+}
+
+spec fn share_no_bit(a: Slot, b: Slot, cycle: Period) -> Bool {
+  every frame: Size {
+    every bit: Int {
+      not (uses_bit(a, cycle, frame, bit) and uses_bit(b, cycle, frame, bit))
+    }
+  }
+}
+
+spec fn arrives_in_time(slot: Slot, cycle: Period, start: Int) -> Bool {
+  any wait in 0..slot.reading.interval { is_in_frame(slot, cycle, start + wait) }
+}
+
+spec fn is_never_late(slot: Slot, cycle: Period) -> Bool {
+  every start: Size { arrives_in_time(slot, cycle, start) }
+}
+
+spec fn keep_group(a: Slot, b: Slot, cycle: Period) -> Bool {
+  a.reading.group is none
+    or a.reading.group != b.reading.group
+    or every frame: Size { is_in_frame(a, cycle, frame) == is_in_frame(b, cycle, frame) }
+}
+
+// A frame starts with its turn, in this many bits.
+pub fn counter_bits(cycle: Period) -> Int {
+  claim 0 <= result <= 8 and cycle <= 1 << result
+
+  (cycle - 1).bit_width()
+}
+
+pub fn Slot.end(self) -> Int { @offset + @reading.width }
+pub fn Slot.is_due(self, turn: Size) -> Bool { turn % @period == @phase }
+
+pub type Fault =
+  | no_room_for_counter
+  | misplaced(Name)
+  | late(Name)
+  | repeated(Name)
+  | overlap(Name, Name)
+  | separated(Name, Name)
+
+Fault is Shown {
+  fn text(self) -> Text {
+    match self {
+      :no_room_for_counter => "the frame is too small for its counter"
+      :misplaced(name) => "{name} lies on the counter or past the frame's end"
+      :late(name) => "{name} doesn't recur within its interval"
+      :repeated(name) => "two readings are named {name}"
+      :overlap(a, b) => "{a} and {b} share a bit in the same frame"
+      :separated(a, b) => "{a} and {b} are in one group, but not in the same frames"
+    }
+  }
+}
+
+pub fn Layout.checked(frame_bits: FrameBits, cycle: Period, take slots: List<Slot>) -> Layout {
+  claim if succeeds {
+    result.frame_bits == frame_bits and result.cycle == cycle and result.slots == old slots
+  }
+
+  if counter_bits(cycle) > frame_bits { fail Fault.no_room_for_counter }
+  for i, slot in slots {
+    name = slot.reading.name
+    if slot.offset < counter_bits(cycle) or slot.end() > frame_bits { fail Fault.misplaced(name) }
+    if not recurs_in_time(slot, cycle) { fail Fault.late(name) }
+    for j in 0..i { check_pair(slot, slots[j], cycle) }
+  }
+
+  Layout { frame_bits, cycle, slots }
+}
+
+fn recurs_in_time(slot: Slot, cycle: Period) -> Bool {
+  claim if result { is_never_late(slot, cycle) }
+
+  for turn in 0..cycle {
+    invariant every start in 0..turn { arrives_in_time(slot, cycle, start) }
+
+    if not is_due_in_time(slot, cycle, turn) { return false }
+  }
+
+  prove every start: Size { arrives_in_time(slot, cycle, start) } by {
+    every_cycle_is_alike(slot, cycle, start)
+  }
+
+  true
+}
+
+fn is_due_in_time(slot: Slot, cycle: Period, start: Turn) -> Bool {
+  claim if result { arrives_in_time(slot, cycle, start) }
+
+  for wait in 0..min(slot.reading.interval, cycle) {
+    if slot.is_due((start + wait) % cycle) {
+      prove is_in_frame(slot, cycle, start + wait)
+      return true
+    }
+  }
+
+  false
+}
+
+proof fn every_cycle_is_alike(slot: Slot, cycle: Period, start: Size) {
+  require arrives_in_time(slot, cycle, start % cycle)
+  claim arrives_in_time(slot, cycle, start)
+
+  prove every wait in 0..slot.reading.interval {
+    is_in_frame(slot, cycle, start % cycle + wait) == is_in_frame(slot, cycle, start + wait)
+  } by {
+    prove (start % cycle + wait) % cycle == (start + wait) % cycle
+  }
+}
+
+fn check_pair(slot: Slot, earlier: Slot, cycle: Period) {
+  claim if succeeds {
+    share_no_bit(slot, earlier, cycle) and keep_group(slot, earlier, cycle)
+  }
+
+  a = earlier.reading
+  b = slot.reading
+  if a.name == b.name { fail Fault.repeated(a.name) }
+  if overlap(slot, earlier, cycle) { fail Fault.overlap(a.name, b.name) }
+  if a.is_sampled_with(b) and not have_same_turns(slot, earlier, cycle) {
+    fail Fault.separated(a.name, b.name)
+  }
+}
+
+fn overlap(a: Slot, b: Slot, cycle: Period) -> Bool {
+  claim result or share_no_bit(a, b, cycle)
+
+  if a.end() <= b.offset or b.end() <= a.offset { return false }
+  for turn in 0..cycle {
+    invariant every frame: Size {
+      if frame % cycle < turn {
+        not (is_in_frame(a, cycle, frame) and is_in_frame(b, cycle, frame))
+      }
+    }
+
+    if a.is_due(turn) and b.is_due(turn) { return true }
+  }
+
+  false
+}
+
+fn have_same_turns(a: Slot, b: Slot, cycle: Period) -> Bool {
+  claim if result { keep_group(a, b, cycle) }
+
+  for turn in 0..cycle {
+    invariant every frame: Size {
+      if frame % cycle < turn { is_in_frame(a, cycle, frame) == is_in_frame(b, cycle, frame) }
+    }
+
+    if a.is_due(turn) != b.is_due(turn) { return false }
+  }
+
+  true
+}

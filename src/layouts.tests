@@ -1,0 +1,59 @@
+fn nibble(
+  name: Name,
+  offset: Offset,
+  period: Period,
+  phase: Turn,
+  interval: Int = 99,
+  group: Name? = none,
+) -> Slot {
+  Slot {
+    reading: Reading { name, width: 4, interval, low: 0, high: 9, group },
+    offset,
+    period,
+    phase,
+  }
+}
+
+expect [1, 2, 3, 4, 5, 256].map(cycle => counter_bits(cycle)) == [0, 1, 2, 2, 3, 8]
+
+test "readings may have the same bits only in different frames" {
+  _ = Layout.checked(12, 6, [nibble("a", 3, 2, 0), nibble("b", 3, 2, 1), nibble("c", 7, 1, 0)])
+
+  // These two meet only on turn 4, and only in bit 6.
+  expect Layout.checked(12, 6, [nibble("a", 3, 2, 0), nibble("b", 6, 3, 1)]) fails :overlap(
+    "a",
+    "b",
+  )
+}
+
+test "a reading has to lie between the counter and the frame's end" {
+  _ = Layout.checked(8, 4, [nibble("a", each(2, 4), 1, 0)])
+  expect Layout.checked(8, 4, [nibble("a", each(1, 5), 1, 0)]) fails :misplaced("a")
+  expect Layout.checked(1, 3, []) fails :no_room_for_counter
+}
+
+test "the gap across the cycle's end counts" {
+  // Turns 1, 5 and 9 leave a gap of 2 at the end, but turns 3 and 7 leave one of 6.
+  _ = Layout.checked(8, 10, [nibble("a", 4, 4, 1, interval: 4)])
+  _ = Layout.checked(8, 10, [nibble("a", 4, 4, 3, interval: 6)])
+  expect Layout.checked(8, 10, [nibble("a", 4, 4, 3, interval: 5)]) fails :late("a")
+}
+
+test "a reading whose turn never comes is late" {
+  expect Layout.checked(8, 4, [nibble("a", 4, 8, 5, interval: Int.max_value())]) fails :late("a")
+  expect Layout.checked(8, 4, [nibble("a", 4, 2, 2)]) fails :late("a")
+}
+
+test "a group's readings are in just the same frames" {
+  x = nibble("x", 2, 2, 0, group: "imu")
+  _ = Layout.checked(16, 4, [x, nibble("y", 9, 2, 0, group: "imu")])
+  _ = Layout.checked(16, 4, [x, nibble("y", 9, 2, 1, group: "sun")])
+  expect Layout.checked(16, 4, [x, nibble("y", 9, each(1, 4), 0, group: "imu")]) fails :separated(
+    "x",
+    "y",
+  )
+}
+
+test "two readings can't have one name" {
+  expect Layout.checked(8, 1, [nibble("a", 0, 1, 0), nibble("a", 4, 1, 0)]) fails :repeated("a")
+}
