@@ -1,0 +1,40 @@
+import ./samples
+
+fn hand_samples() -> List<Sample> { samples.generate(hand_layout()) }
+
+test "the encoders agree at the ends of every range" { compare_encoders(hand_samples()) }
+
+test "the encoders agree on any frame" (frame_number: Size, steps: [u32; 17], wild: [Int?; 17]) {
+  layout = hand_layout()
+  sample = List.filled_by(17, i => {
+    reading = layout.slots[i].reading
+    wild[i] else (reading.low + Int(steps[i]) % (reading.high - reading.low + 1))
+  })
+
+  expect frames.encode(layout, frame_number, sample) == Legacy.encode(frame_number, sample)
+}
+
+test "the old decoder reads every width at every place in a byte, with every size of counter" {
+  cycle = each(1, 2, 3, 7, 9, 32, 33, 65, 256)
+  for width in 1..=32 {
+    for offset in 8..16 {
+      reading = Reading { name: "a", width, interval: cycle, low: -7, high: (1 << width) - 9 }
+      slot = Slot { reading, offset, period: cycle, phase: cycle - 1 }
+      layout = Layout.checked(slot.end(), cycle, [slot])
+      expect verified_frames(layout, samples.generate(layout)).size == 6 * cycle
+    }
+  }
+}
+
+test "different bytes are noticed" {
+  Legacy.encode.answer_next([0, 0, 0, 0, 0, 0, 0, 0])
+  expect compare_encoders(hand_samples()) fails Mismatch.other_bytes(0)
+}
+
+test "a decoder that changes a value, or drops a frame, is noticed" {
+  layout = hand_layout()
+  var decoded = Legacy.decode(old_table(layout), frames.encode_all(layout, hand_samples()))
+  if each(true, false) { decoded[5].fields[1].value = :good(0) } else { decoded.truncate(5) }
+  Legacy.decode.answer_next(decoded)
+  expect verified_frames(layout, hand_samples()) fails Mismatch.misread(5)
+}
