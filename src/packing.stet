@@ -1,0 +1,110 @@
+// Packs blocks of bits into the frames of a cycle. The problem is NP-hard, so this makes one greedy
+// try and then a bounded number of perturbed ones, and it may miss a packing that exists.
+import random
+import ./layouts { Period, Turn }
+import ./readings { Interval }
+
+pub data Block { width: Size, interval: Interval }
+pub data Place { offset: Size, period: Period, phase: Turn }
+
+// How many blocks may be placed in all the retries. Few blocks get many tries, and many get few.
+const retry_budget = 4000
+
+// Returns a place for each block, in frames that have `room` bits. It always gives the same answer.
+pub fn pack(blocks: [Block], cycle: Period, room: Size) -> List<Place>? {
+  periods = divisors(cycle)
+  longest = blocks.map(block => longest_period(periods, block.interval))
+  var bits_needed = 0
+  for i, block in blocks { bits_needed += block.width * (cycle / longest[i]) }
+  if bits_needed > room * cycle { return none }
+
+  var packer = Packer { room, periods, tops: List.filled(cycle, 0), noise: none }
+  for attempt in 0..=retry_budget / max(blocks.size, 1) {
+    if packer.place_all(blocks, longest) is some(places) { return places }
+    packer.noise = random.new(u64(attempt))
+  }
+
+  none
+}
+
+// A period that divides the cycle leaves the same gap across the cycle's end as anywhere else.
+fn divisors(cycle: Period) -> List<Period> {
+  var periods = List<Period>()
+  for period in 1..=cycle {
+    if cycle % period == 0 { periods.push(period) }
+  }
+
+  periods
+}
+
+fn longest_period(periods: [Period], interval: Interval) -> Period {
+  periods.last_where(period => period <= interval) else panic("1 divides every cycle")
+}
+
+type Packer {
+  room: Size,
+  periods: List<Period>,
+  tops: List<Size>,    // For each turn, where its last block ends.
+  noise: random.Rng?,  // The first try has none.
+}
+
+// Returns a number below `count`, which is 0 on the first try.
+fn Packer.roll(edit self, count: Int) -> Int {
+  if edit @noise is some(rng) { rng.below(count) } else { 0 }
+}
+
+// Frequent blocks go first, since they need the same bits free in many frames. Among those of one
+// period, wide ones go first, so that narrow ones can fill the gaps.
+fn Packer.place_all(edit self, blocks: [Block], longest: [Period]) -> List<Place>? {
+  var order = List.filled_by(blocks.size, i => (longest[i], -blocks[i].width * (8 + @roll(8)), i))
+  order.sort()
+  for edit top in @tops { top = 0 }
+
+  var places = List.filled(blocks.size, Place { offset: 0, period: 1, phase: 0 })
+  for (_, _, i) in order {
+    // A retry puts about one block anywhere that it fits, to get away from the greedy choices.
+    is_gamble = @roll(blocks.size + 1) == 1
+    place = try @choose(blocks[i], is_gamble)
+    for turn in place.phase..@tops.size by place.period {
+      @tops[turn] = place.offset + blocks[i].width
+    }
+
+    places[i] = place
+  }
+
+  places
+}
+
+// Prefers the place that uses up the fewest bits, and then the one whose frames are fullest.
+fn Packer.choose(edit self, block: Block, is_gamble: Bool) -> Place? {
+  var options = @options(block)
+  if edit @noise is some(rng) { rng.shuffle(edit options) }
+  if is_gamble { return options.first()?.place }
+  options.min_by(option => (option.cost, -option.place.offset))?.place
+}
+
+// `cost` counts the block's own bits in a cycle, and the unused ones that it shuts in below it.
+data Option { place: Place, cost: Int }
+
+fn Packer.options(self, block: Block) -> List<Option> {
+  var options = List<Option>()
+  for period in @periods {
+    if period > block.interval { break }
+    for phase in 0..period {
+      var offset = 0, used = 0
+      for turn in phase..@tops.size by period {
+        offset = max(offset, @tops[turn])
+        used += @tops[turn]
+      }
+
+      end = offset + block.width
+      if end > @room { continue }
+      options.push(Option {
+        place: Place { offset, period, phase },
+        cost: end * (@tops.size / period) - used,
+      })
+    }
+  }
+
+  options
+}

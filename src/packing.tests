@@ -1,0 +1,73 @@
+// Marks every bit of every frame that the first `places.size` blocks use.
+fn is_sound(blocks: [Block], places: [Place], cycle: Period, room: Size) -> Bool {
+  var used = Set<(Int, Int)>()
+  for i, place in places {
+    if place.period > blocks[i].interval or cycle % place.period != 0 { return false }
+    if place.phase >= place.period or place.offset + blocks[i].width > room { return false }
+    for turn in place.phase..cycle by place.period {
+      for bit in place.offset..place.offset + blocks[i].width {
+        if used.has((turn, bit)) { return false }
+        used.add((turn, bit))
+      }
+    }
+  }
+
+  true
+}
+
+// Tries every place for each block that hasn't got one.
+fn can_finish(blocks: [Block], places: List<Place>, cycle: Period, room: Size) -> Bool {
+  if not is_sound(blocks, places, cycle, room) { return false }
+  block = blocks.get(places.size) else return true
+  for period in 1..=block.interval {
+    if cycle % period != 0 { continue }
+    for phase in 0..period {
+      for offset in 0..=room - block.width {
+        if can_finish(blocks, places + [Place { offset, period, phase }], cycle, room) {
+          return true
+        }
+      }
+    }
+  }
+
+  false
+}
+
+type Small = Int where 1 <= it <= 6
+
+test "a few blocks are packed whenever an exhaustive search can do it" (
+  sizes: [(Small, Small); 4],
+  half_cycle: Small,
+  room: Small,
+) {
+  blocks = sizes
+    .map(((width, interval)) => Block { width: min(width, room), interval })
+    .sorted_by(block => block.interval)
+  cycle = 2 * half_cycle
+  if pack(blocks, cycle, room) is some(places) {
+    expect places.size == 4 and is_sound(blocks, places, cycle, room)
+  } else {
+    expect not can_finish(blocks, [], cycle, room)
+  }
+}
+
+fn fits(sizes: [(Int, Int)], cycle: Period, room: Size) -> Bool {
+  blocks = sizes.map(((width, interval)) => Block { width, interval })
+  pack(blocks, cycle, room) is some(places) and is_sound(blocks, places, cycle, room)
+}
+
+test "frequent blocks leave whole frames free for wide, slow ones" {
+  expect fits([(4, 2), (4, 2), (8, 4), (8, 4)], 4, 8)
+}
+
+test "periods that don't divide each other can share bits" {
+  expect fits([(5, 4), (5, 4), (5, 6), (5, 6), (5, 6)], 12, 5)
+}
+
+test "a retry finds what widest-first misses" {
+  expect fits([(3, 2), (3, 2), (2, 2), (2, 2), (2, 2), (2, 2)], 2, 7)
+}
+
+test "having enough bits on average isn't enough" {
+  expect not fits([(1, 2), (1, 3), (1, 6)], 6, 1)
+}
