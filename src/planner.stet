@@ -1,0 +1,82 @@
+// Chooses a cycle, and each reading's position and turns.
+import ./layouts { FrameBits, Layout, Period, Slot, counter_bits, max_cycle, max_frame_bits }
+import ./packing { Block, Place }
+import ./readings { Name, Reading }
+
+// Returns the layout with the shortest cycle that it finds, so spare bits make readings come
+// sooner.
+pub fn plan(wanted: [Reading], frame_bits: FrameBits) -> Layout? {
+  // No reading is dropped, and none has its requirements eased to make it fit.
+  claim if succeeds and result is some(layout) {
+    layout.frame_bits == frame_bits and is_for(layout.slots, wanted)
+  }
+
+  grouped = Grouped.of(wanted)
+  (cycle, places) = try search(grouped.blocks, frame_bits)
+  Layout.checked(frame_bits, cycle, grouped.slots(wanted, cycle, places)) catch fault {
+    if fault is :repeated(_) { fail fault }
+    panic("the planner broke a rule: {fault}")
+  }
+}
+
+spec fn is_for(slots: [Slot], wanted: [Reading]) -> Bool {
+  slots.size == wanted.size and every i, slot in slots { slot.reading == wanted[i] }
+}
+
+// Returns a size above `too_few` for which `plan` succeeds, as small as bisection can find.
+pub fn bits_that_suffice(wanted: [Reading], too_few: FrameBits) -> FrameBits? {
+  blocks = Grouped.of(wanted).blocks
+  if search(blocks, max_frame_bits) is none { return none }
+
+  var low: FrameBits = too_few, high: FrameBits = max_frame_bits
+  while high - low > 1 {
+    middle = (low + high) / 2
+    if search(blocks, middle) is none { low = middle } else { high = middle }
+  }
+
+  high
+}
+
+fn search(blocks: [Block], frame_bits: FrameBits) -> (Period, List<Place>)? {
+  for cycle in 1..=max_cycle {
+    room = try Size.of(frame_bits - counter_bits(cycle))
+    if packing.pack(blocks, cycle, room) is some(places) { return (cycle, places) }
+  }
+
+  none
+}
+
+// A group is packed as one block, at the rate of its most urgent reading. Any other reading is a
+// block by itself. `members` says where each reading is.
+type Grouped { blocks: List<Block>, members: List<Member> }
+data Member { block: Size, offset: Size }
+
+fn Grouped.of(wanted: [Reading]) -> Grouped {
+  var blocks = List<Block>(), members = List<Member>(), block_of_group = Map<Name, Size>()
+  for reading in wanted {
+    at = if reading.group is some(group) {
+      block_of_group.get_or_insert(group, blocks.size)
+    } else {
+      blocks.size
+    }
+
+    if at == blocks.size { blocks.push(Block { width: 0, interval: reading.interval }) }
+
+    edit block = blocks[at]
+    members.push(Member { block: at, offset: block.width })
+    block.width += reading.width
+    block.interval = min(block.interval, reading.interval)
+  }
+
+  Grouped { blocks, members }
+}
+
+fn Grouped.slots(self, wanted: [Reading], cycle: Period, places: [Place]) -> List<Slot> {
+  claim is_for(result, wanted)
+
+  List.filled_by(wanted.size, i => {
+    place = places[@members[i].block]
+    offset = counter_bits(cycle) + place.offset + @members[i].offset
+    Slot { reading: wanted[i], offset, period: place.period, phase: place.phase }
+  })
+}

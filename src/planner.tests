@@ -1,0 +1,77 @@
+import ./cross_check
+import ./legacy { Legacy }
+import ./samples
+
+fn reading(name: Name, width: Int, interval: Int, group: Name? = none) -> Reading {
+  Reading { name, width, interval, low: -1, high: (1 << width) - 3, group }
+}
+
+fn planned(wanted: [Reading], frame_bits: FrameBits) -> Layout {
+  plan(wanted, frame_bits) else panic("no layout was found")
+}
+
+type SmallInterval = Int where 1 <= it <= 12
+type Group = gyro | power
+data Wish { width: readings.Width, interval: SmallInterval, group: Group? }
+
+test "in the tightest frame, the ground hears everything in time and groups together" (
+  wishes: [Wish; 7],
+) {
+  wanted = List.filled_by(
+    7,
+    i => reading("r{i}", wishes[i].width, wishes[i].interval, wishes[i].group?.name),
+  )
+  layout = planned(wanted, bits_that_suffice(wanted, 1) else panic("seven readings always fit"))
+  sent = cross_check.verified_frames(layout, samples.generate(layout))
+  heard = Legacy.decode(cross_check.old_table(layout), sent)
+    .map(frame => frame.fields.map(field => field.row))
+
+  for i, wish in wishes {
+    expect heard.any(rows => rows.has(i))
+    var silence = 0
+    for rows in heard {
+      silence = if rows.has(i) { 0 } else { silence + 1 }
+      expect silence < wish.interval
+      for j, other in wishes {
+        if wish.group is not none and wish.group == other.group {
+          expect rows.has(i) == rows.has(j)
+        }
+      }
+    }
+  }
+}
+
+test "it fits what was fitted by hand, in no more bits" {
+  hand = cross_check.hand_layout()
+  expect planned(hand.slots.map(slot => slot.reading), hand.frame_bits).cycle == 8
+}
+
+test "readings only take turns if they have to" {
+  wanted = [reading("a", 8, Int.max_value()), reading("b", 8, 1000)]
+  expect planned(wanted, 16).cycle == 1 and planned(wanted, 15).cycle == 2
+  expect plan(wanted, 8) is none  // The counter needs a bit too.
+  expect bits_that_suffice(wanted, 8) == 9
+}
+
+test "a group comes as often as its most urgent reading" {
+  wanted = [
+    reading("a", 4, 9, "g"),
+    reading("b", 8, 4),
+    reading("c", 4, 2, "g"),
+    reading("d", 8, 4),
+  ]
+  expect planned(wanted, 10).slots.map(slot => slot.period) == [2, 4, 2, 4]
+}
+
+test "a cycle needn't be a power of two, and can be as long as the old decoder allows" {
+  count = each(3, 7, 256)
+  expect planned(List.filled_by(count, i => reading("r{i}", 32, count)), 40).cycle == count
+}
+
+test "some readings fit no frame" {
+  expect bits_that_suffice(List.filled_by(65, i => reading("r{i}", 32, 1)), 64) is none
+}
+
+test "a repeated name is the user's mistake, and not a panic" {
+  expect plan([reading("a", 4, 1), reading("a", 4, 1)], 8) fails :repeated("a")
+}
