@@ -1,5 +1,5 @@
-// Packs blocks of bits into the frames of a cycle. The problem is NP-hard, so this makes one greedy
-// try and then a bounded number of perturbed ones, and it may miss a packing that exists.
+// Packs blocks of bits into the frames of a cycle. The problem is NP-hard, so this makes two greedy
+// tries and then a bounded number of perturbed ones, and it may miss a packing that exists.
 import random
 import ./layouts { Period, Turn }
 import ./readings { Interval }
@@ -7,8 +7,12 @@ import ./readings { Interval }
 pub data Block { width: Size, interval: Interval }
 pub data Place { offset: Size, period: Period, phase: Turn }
 
-// How many blocks may be placed in all the retries. Few blocks get many tries, and many get few.
+// How many blocks each style may place in its retries. Few blocks get many tries, and many get few.
 const retry_budget = 4000
+
+// :tight fills one frame before it starts the next, which keeps room for wide, slow blocks. :level
+// fills them evenly, so that periods such as 2, 3 and 5 can lie in bands with little waste between.
+type Style = tight | level
 
 // Returns a place for each block, in frames that have `room` bits. It always gives the same answer.
 pub fn pack(blocks: [Block], cycle: Period, room: Size) -> List<Place>? {
@@ -16,11 +20,14 @@ pub fn pack(blocks: [Block], cycle: Period, room: Size) -> List<Place>? {
   longest = blocks.map(block => longest_period(periods, block.interval))
   var bits_needed = 0
   for i, block in blocks { bits_needed += block.width * (cycle / longest[i]) }
-  if bits_needed > room * cycle { return none }
+  if bits_needed > room * cycle or blocks.any(block => block.width > room) { return none }
 
   var packer = Packer { room, periods, tops: List.filled(cycle, 0), noise: none }
   for attempt in 0..=retry_budget / max(blocks.size, 1) {
-    if packer.place_all(blocks, longest) is some(places) { return places }
+    for style in Style.all {
+      if packer.place_all(blocks, longest, style) is some(places) { return places }
+    }
+
     packer.noise = random.new(u64(attempt))
   }
 
@@ -45,17 +52,17 @@ type Packer {
   room: Size,
   periods: List<Period>,
   tops: List<Size>,    // For each turn, where its last block ends.
-  noise: random.Rng?,  // The first try has none.
+  noise: random.Rng?,  // Only retries have it.
 }
 
-// Returns a number below `count`, which is 0 on the first try.
+// Returns a number below `count`, which is 0 except in a retry.
 fn Packer.roll(edit self, count: Int) -> Int {
   if edit @noise is some(rng) { rng.below(count) } else { 0 }
 }
 
 // Frequent blocks go first, since they need the same bits free in many frames. Among those of one
 // period, wide ones go first, so that narrow ones can fill the gaps.
-fn Packer.place_all(edit self, blocks: [Block], longest: [Period]) -> List<Place>? {
+fn Packer.place_all(edit self, blocks: [Block], longest: [Period], style: Style) -> List<Place>? {
   var order = List.filled_by(blocks.size, i => (longest[i], -blocks[i].width * (8 + @roll(8)), i))
   order.sort()
   for edit top in @tops { top = 0 }
@@ -64,7 +71,7 @@ fn Packer.place_all(edit self, blocks: [Block], longest: [Period]) -> List<Place
   for (_, _, i) in order {
     // A retry puts about one block anywhere that it fits, to get away from the greedy choices.
     is_gamble = @roll(blocks.size + 1) == 1
-    place = try @choose(blocks[i], is_gamble)
+    place = try @choose(blocks[i], style, is_gamble)
     for turn in place.phase..@tops.size by place.period {
       @tops[turn] = place.offset + blocks[i].width
     }
@@ -75,12 +82,14 @@ fn Packer.place_all(edit self, blocks: [Block], longest: [Period]) -> List<Place
   places
 }
 
-// Prefers the place that uses up the fewest bits, and then the one whose frames are fullest.
-fn Packer.choose(edit self, block: Block, is_gamble: Bool) -> Place? {
+fn Packer.choose(edit self, block: Block, style: Style, is_gamble: Bool) -> Place? {
   var options = @options(block)
   if edit @noise is some(rng) { rng.shuffle(edit options) }
   if is_gamble { return options.first()?.place }
-  options.min_by(option => (option.cost, -option.place.offset))?.place
+  match style {
+    :tight => options.min_by(option => (option.cost, -option.place.offset))?.place
+    :level => options.min_by(option => (-option.place.period, option.place.offset))?.place
+  }
 }
 
 // `cost` counts the block's own bits in a cycle, and the unused ones that it shuts in below it.

@@ -71,3 +71,8 @@ test "a retry finds what widest-first misses" {
 test "having enough bits on average isn't enough" {
   expect not fits([(1, 2), (1, 3), (1, 6)], 6, 1)
 }
+
+test "periods with no common factor each get a band of their own" {
+  sizes = [2, 3, 5].flat_map(interval => List.filled(4 * interval, (8, interval)))
+  expect fits(sizes, 30, 3 * 4 * 8)
+}
