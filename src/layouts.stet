@@ -1,5 +1,6 @@
 // Which bits each reading has, and in which frames. The planner, a file and the old C table all
 // only propose slots: `Layout.checked` decides, and the claims say what it lets through.
+import json { Json }
 import ./readings { Name, Reading }
 
 // These limits are the old decoder's.
@@ -12,6 +13,8 @@ pub type Period = Int where 1 <= it <= max_cycle
 pub type Turn = Int where 0 <= it < max_cycle  // A frame's place in the cycle.
 
 pub data Slot { reading: Reading, offset: Offset, period: Period, phase: Turn }
+
+Slot is Json
 
 pub type Layout {
   pub readonly frame_bits: FrameBits,

@@ -1,5 +1,6 @@
 // What the students ask for of each sensor reading, and how its value becomes a field's code.
 import csv
+import json { Json }
 
 // A name goes into C source and CSV as it is, so it has nothing that would need escaping.
 const name_characters = ascii_set_where(c => c is 'a'..='z' | 'A'..='Z' | '0'..='9' | '_')
@@ -24,6 +25,7 @@ pub data Reading {
     has_room(width, low, high), "width is too small for low to high and the out-of-range flag"
 
 Reading is csv.Csv
+Reading is Json
 
 // The code that means "out of range" is all ones.
 pub fn flag(width: Width) -> Int { (1 << width) - 1 }

@@ -1,0 +1,38 @@
+import ./readings { Reading }
+
+fn two_slots() -> Layout {
+  a = Reading { name: "a", width: 4, interval: 3, low: -2, high: 9, group: "g" }
+  b = Reading { name: "b", width: 2, interval: 2, low: 0, high: 1 }
+  Layout.checked(5, 2, [
+    Slot { reading: a, offset: 1, period: 2, phase: 0 },
+    Slot { reading: b, offset: 3, period: 2, phase: 1 },
+  ])
+}
+
+test "a layout reads back from its JSON" { expect from_json(to_json(two_slots())) == two_slots() }
+
+test "a file that was edited by hand has to keep the rules" {
+  text = to_json(two_slots())
+  expect from_json(text.replace(`"phase": 1`, `"phase": 0`)) fails layouts.Fault.overlap("a", "b")
+  expect from_json(text.replace(`"interval": 3`, `"interval": 1`)) fails layouts.Fault.late("a")
+  expect from_json(text.replace(`"high": 9`, `"high": 15`)) fails json.Error { .. }
+  expect from_json(text.replace(`"period": 2`, `"period": 0`)) fails json.Error { .. }
+  expect from_json(text.replace(`"group"`, `"gruop"`)) fails json.Error { .. }
+}
+
+test "the C table has its columns in the order of struct beacon_row" {
+  expect to_c(two_slots()).contains("\n" + `  {"a", 1, 4, 2, 0, -2, 9},` + "\n")
+  expect to_c(two_slots()).ends_with("  5, 2, 2, rows,\n};\n")
+  expect c_number(Int.min_value()) == "INT64_MIN"
+}
+
+test "the overview sets each period beside the interval that was asked for" {
+  expect overview(two_slots()) == """
+    A cycle is 2 frames of 5 bits, with 1 for the counter.
+
+    reading  bits  period  phase  interval  group
+    a         1-4       2      0         3  g
+    b         3-4       2      1         2
+
+    """
+}
