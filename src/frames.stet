@@ -1,4 +1,5 @@
 // The encoder that replaces legacy/encoder.c. legacy/beacon.h describes the format.
+import codec
 import ./layouts { Layout, Offset, Slot, counter_bits, is_in_frame }
 
 pub type Frame = List<u8>
@@ -49,6 +50,9 @@ pub fn encode(layout: Layout, frame_number: Size, sample: [Int]) -> Frame {
 pub fn encode_all(layout: Layout, samples: [Sample]) -> List<Frame> {
   List.filled_by(samples.size, number => encode(layout, number, samples[number]))
 }
+
+// A line for each frame.
+pub fn to_hex(frames: [Frame]) -> Text { frames.map(frame => "{codec.hex(frame)}\n").join("") }
 
 fn put_field(edit frame: [u8], offset: Offset, width: Int, code: u64) {
   require 0 <= width <= 32, offset + width <= frame.size * 8

@@ -1,4 +1,5 @@
 // Values to put in frames.
+import csv
 import ./frames { Sample }
 import ./layouts { Layout }
 import ./readings { Reading }
@@ -29,4 +30,12 @@ fn probes(reading: Reading) -> List<Int> {
   ]
 
   values.filter_map(value => value)
+}
+
+// A column for each reading, and a row for each frame.
+pub fn to_csv(layout: Layout, samples: [Sample]) -> Text {
+  var out = csv.Writer.for_programs(',', line_ending: :lf)
+  out.write_row(layout.slots.map(slot => slot.reading.name))
+  for sample in samples { out.write_row(sample.map(value => "{value}")) }
+  out.take_text()
 }
