@@ -51,11 +51,12 @@ pub fn hand_layout() -> Layout {
 }
 
 // Encodes the samples, and fails unless the old decoder reads all of them back.
-pub fn verified_frames(layout: Layout, samples: [Sample]) -> List<Frame> {
-  encoded = frames.encode_all(layout, samples)
+pub fn verified_frames(layout: Layout, samples: [Sample], first_frame: Size = 0) -> List<Frame> {
+  encoded = frames.encode_all(layout, samples, first_frame)
   decoded = Legacy.decode(old_table(layout), encoded)
-  for number, sample in samples {
-    if decoded.get(number) != meaning(layout, number, sample) { fail Mismatch.misread(number) }
+  for i, sample in samples {
+    number = first_frame + i
+    if decoded.get(i) != meaning(layout, number, sample) { fail Mismatch.misread(number) }
   }
 
   encoded

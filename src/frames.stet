@@ -46,9 +46,8 @@ pub fn encode(layout: Layout, frame_number: Size, sample: [Int]) -> Frame {
   frame
 }
 
-// The first sample is for frame 0.
-pub fn encode_all(layout: Layout, samples: [Sample]) -> List<Frame> {
-  List.filled_by(samples.size, number => encode(layout, number, samples[number]))
+pub fn encode_all(layout: Layout, samples: [Sample], first_frame: Size = 0) -> List<Frame> {
+  List.filled_by(samples.size, i => encode(layout, first_frame + i, samples[i]))
 }
 
 // A line for each frame.

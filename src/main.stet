@@ -15,10 +15,16 @@ import ./samples
 // Shares a beacon frame's bits among fast and slow readings.
 type Command =
   | plan(readings: cli.File, Plan)  // assign bits and turns, and write the layout and sample frames
+  | encode(layout: cli.File, samples: cli.File, Encode)  // print a frame for each row of samples
+  | compare(samples: cli.File?)  // compare bytes with the old encoder, on its hand-made layout
 
 data Plan {
   frame_bits: FrameBits,  // the size of a frame, including its counter
   out: cli.File,          // a new folder for the results
+}
+
+data Encode {
+  first_frame: u32 = 0,  // the number of the first row's frame, to carry on from an earlier file
 }
 
 Command is cli.Cli
@@ -59,7 +65,7 @@ fn plan(file: cli.File, options: Plan) -> Text {
   layout = load(file, text => layout_for(readings.parse(text), options.frame_bits))
   values = samples.generate(layout)
   encoded = cross_check.verified_frames(layout, values)
-  comparison = compare()
+  comparison = compare(none)
 
   save_new_folder(options.out, [
     ("layout.json", layout_text.to_json(layout)),
@@ -87,8 +93,19 @@ fn save_new_folder(folder: cli.File, files: [(Str, Text)]) {
   }
 }
 
-fn compare() -> Text {
-  values = samples.generate(cross_check.hand_layout())
+fn encode(layout_file: cli.File, samples_file: cli.File, options: Encode) -> Text {
+  layout = load(layout_file, layout_text.from_json)
+  values = load(samples_file, text => samples.from_csv(layout, text))
+  frames.to_hex(cross_check.verified_frames(layout, values, options.first_frame))
+}
+
+fn compare(samples_file: cli.File?) -> Text {
+  layout = cross_check.hand_layout()
+  values = match samples_file {
+    some(file) => load(file, text => samples.from_csv(layout, text))
+    none => samples.generate(layout)
+  }
+
   cross_check.compare_encoders(values)
   "On the hand-made layout, both encoders gave the same bytes for {values.size.with_noun("frame", "frames")}.\n"
 }
@@ -100,6 +117,8 @@ Failure is Shown {
 fn run(command: Command) -> Text {
   match command {
     :plan(file, options) => plan(file, options)
+    :encode(layout, values, options) => encode(layout, values, options)
+    :compare(values) => compare(values)
   }
 }
 

@@ -76,3 +76,40 @@ test "whatever fails, the folder is whole or missing" with scenarios {
 test "two plans for one folder don't mix their files" with scenarios {
   with_tool(() => check_concurrent(plan_command, "plan readings.csv --frame-bits 16 --out out"))
 }
+
+test "encoding the saved samples gives the saved frames" with scenarios {
+  with_tool(() => {
+    expect run_command(plan_command).exit_code == 0
+    expect run_command("encode out/layout.json out/samples.csv")
+      == CommandResult { stdout: saved("frames.hex") }
+  })
+}
+
+test "encode can carry on in the middle of a cycle" with scenarios {
+  with_tool(() => {
+    expect run_command(plan_command).exit_code == 0
+    write_file("log.csv", "volts,x,y,heat\n5,0,1,13\n8,0,1,14\n")
+    expect run_command("encode out/layout.json log.csv") == CommandResult { stdout: "56\nf4\n" }
+    expect run_command("encode out/layout.json log.csv --first-frame 7")
+      == CommandResult { stdout: "d3\n76\n" }
+  })
+}
+
+test "encode refuses a layout that was edited to break a rule" with scenarios {
+  with_tool(() => {
+    expect run_command(plan_command).exit_code == 0
+    write_file("edited.json", saved("layout.json").replace(`"offset": 6`, `"offset": 5`))
+    expect run_command("encode edited.json out/samples.csv")
+      == refusal("edited.json: x and y share a bit in the same frame")
+  })
+}
+
+test "compare takes the students' own samples" with scenarios {
+  layout = cross_check.hand_layout()
+  with_tool(() => {
+    write_file("log.csv", samples.to_csv(layout, [List.filled(layout.slots.size, 3)]))
+    expect run_command("compare log.csv") == CommandResult {
+      stdout: "On the hand-made layout, both encoders gave the same bytes for 1 frame.\n",
+    }
+  })
+}

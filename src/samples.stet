@@ -1,8 +1,8 @@
-// Values to put in frames.
+// Values to put in frames, which are generated or come from a CSV file.
 import csv
 import ./frames { Sample }
 import ./layouts { Layout }
-import ./readings { Reading }
+import ./readings { Name, Reading }
 
 const probe_count = 6
 
@@ -38,4 +38,34 @@ pub fn to_csv(layout: Layout, samples: [Sample]) -> Text {
   out.write_row(layout.slots.map(slot => slot.reading.name))
   for sample in samples { out.write_row(sample.map(value => "{value}")) }
   out.take_text()
+}
+
+pub type SampleError = no_column(Name) | not_a_number(line: Size, column: Name)
+
+SampleError is Shown {
+  fn text(self) -> Text {
+    match self {
+      :no_column(name) => "there's no column named {name}"
+      :not_a_number(line, name) => "line {line}: {name} isn't a whole number that fits 64 bits"
+    }
+  }
+}
+
+// Columns are found by name. Any others, such as a time, are ignored.
+pub fn from_csv(layout: Layout, text: Str) -> List<Sample> {
+  var reader = csv.named_reader(text, ',')
+  reader.rename_columns(name => name.trim())
+  columns = layout.slots.map(slot => {
+    reader.names.find(slot.reading.name) else fail SampleError.no_column(slot.reading.name)
+  })
+
+  var samples = List<Sample>()
+  while reader.next() {
+    samples.push(columns.map(at => {
+      reader.row[at].trim().to_int()
+        else fail SampleError.not_a_number(reader.line, reader.names[at])
+    }))
+  }
+
+  samples
 }

@@ -14,3 +14,27 @@ test "a range may touch the end of the numbers" {
   end = each(Int.min_value(), Int.max_value())
   expect values_sent(end, end).has(end)
 }
+
+fn a_and_b() -> Layout {
+  a = Reading { name: "a", width: 4, interval: 1, low: 0, high: 9 }
+  Layout.checked(8, 1, [
+    Slot { reading: a, offset: 0, period: 1, phase: 0 },
+    Slot { reading: Reading { ..a, name: "b" }, offset: 4, period: 1, phase: 0 },
+  ])
+}
+
+test "samples read back from their CSV" (pairs: List<(Int, Int)>) {
+  var written = List<Sample>()
+  for (a, b) in pairs { written.push([a, b]) }
+  expect from_csv(a_and_b(), to_csv(a_and_b(), written)) == written
+}
+
+test "columns may be in any order, among others" {
+  expect from_csv(a_and_b(), "time, b, a\r\n12:00, 2, -1\r\n") == [[-1, 2]]
+  expect from_csv(a_and_b(), "a,B\n1,2\n") fails SampleError.no_column("b")
+}
+
+test "a cell that isn't a number is never guessed at" {
+  cell = each("", "1.5", "x", "18446744073709551617")
+  expect from_csv(a_and_b(), "a,b\n1,2\n1,{cell}\n") fails SampleError.not_a_number(3, "b")
+}
