@@ -6,6 +6,7 @@ import io
 import system
 import ./cross_check
 import ./frames
+import ./ground
 import ./layout_text
 import ./layouts { FrameBits, Layout, max_frame_bits }
 import ./planner
@@ -16,6 +17,7 @@ import ./samples
 type Command =
   | plan(readings: cli.File, Plan)  // assign bits and turns, and write the layout and sample frames
   | encode(layout: cli.File, samples: cli.File, Encode)  // print a frame for each row of samples
+  | decode(layout: cli.File, frames: cli.File)  // print what the old decoder reads in frames
   | compare(samples: cli.File?)  // compare bytes with the old encoder, on its hand-made layout
 
 data Plan {
@@ -31,6 +33,10 @@ Command is cli.Cli
 Plan is cli.Cli { out as "--out FOLDER" }
 
 data Failure { message: Text }
+
+Failure is Shown {
+  fn text(self) -> Text { @message }
+}
 
 // Reads a file, and puts its name before whatever is wrong with it.
 fn load<T: Owned, E: Shown>(file: cli.File, parse: fn(Str) -> T fails E) -> T {
@@ -99,6 +105,18 @@ fn encode(layout_file: cli.File, samples_file: cli.File, options: Encode) -> Tex
   frames.to_hex(cross_check.verified_frames(layout, values, options.first_frame))
 }
 
+fn decode(layout_file: cli.File, log_file: cli.File) {
+  layout = load(layout_file, layout_text.from_json)
+  log = io.read(log_file.path()) catch e { fail Failure { message: "{e.unquoted()}" } }
+  report = ground.decode_log(layout, log)
+  io.write_stdout(report.csv)
+
+  for problem in report.problems { io.print_error("{log_file.text()}: {problem}") }
+  if not report.problems.is_empty() {
+    fail Failure { message: "{log_file.text()}: not all of it could be read" }
+  }
+}
+
 fn compare(samples_file: cli.File?) -> Text {
   layout = cross_check.hand_layout()
   values = match samples_file {
@@ -110,23 +128,18 @@ fn compare(samples_file: cli.File?) -> Text {
   "On the hand-made layout, both encoders gave the same bytes for {values.size.with_noun("frame", "frames")}.\n"
 }
 
-Failure is Shown {
-  fn text(self) -> Text { @message }
-}
-
-fn run(command: Command) -> Text {
+fn run(command: Command) {
   match command {
-    :plan(file, options) => plan(file, options)
-    :encode(layout, values, options) => encode(layout, values, options)
-    :compare(values) => compare(values)
+    :plan(file, options) => io.write_stdout(plan(file, options))
+    :encode(layout, values, options) => io.write_stdout(encode(layout, values, options))
+    :decode(layout, log) => decode(layout, log)
+    :compare(values) => io.write_stdout(compare(values))
   }
 }
 
 fn main() -> u8 {
   command = cli.read<Command>("beacon") catch e { return cli.report(e) }
-  io.write_stdout(run(command)) catch e {
-    return io.report(1, "beacon: {system.unquoted_line("{e}")}")
-  }
+  run(command) catch e { return io.report(1, "beacon: {system.unquoted_line("{e}")}") }
 
   0
 }

@@ -113,3 +113,17 @@ test "compare takes the students' own samples" with scenarios {
     }
   })
 }
+
+test "decode prints what it could read, and fails if that isn't everything" with scenarios {
+  with_tool(() => {
+    expect run_command(plan_command).exit_code == 0
+    stdout = "line,turn,reading,value\n1,1,volts,out_of_range\n1,1,heat,14\n"
+    write_file("pass.hex", "f4\n")
+    expect run_command("decode out/layout.json pass.hex") == CommandResult { stdout }
+
+    write_file("pass.hex", "f4\nzz\n")
+    stderr = "pass.hex: line 2: it isn't hex\nbeacon: pass.hex: not all of it could be read\n"
+    expect run_command("decode out/layout.json pass.hex")
+      == CommandResult { exit_code: 1, stdout, stderr }
+  })
+}
