@@ -69,6 +69,10 @@ fn plan(file: cli.File, options: Plan) -> Text {
   }
 
   layout = load(file, text => layout_for(readings.parse(text), options.frame_bits))
+  for group in readings.lone_groups(layout.slots.map(slot => slot.reading)) {
+    io.print_error("beacon: warning: only one reading is in the group {group}")
+  }
+
   values = samples.generate(layout)
   encoded = cross_check.verified_frames(layout, values)
   comparison = compare(none)

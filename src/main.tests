@@ -127,3 +127,12 @@ test "decode prints what it could read, and fails if that isn't everything" with
       == CommandResult { exit_code: 1, stdout, stderr }
   })
 }
+
+test "a misspelled group gets a warning" with scenarios {
+  with_tool(() => {
+    write_file("readings.csv", header + "x,2,1,0,1,spin\ny,2,1,0,1,spin\nz,2,1,0,1,Spin\n")
+    outcome = run_command(plan_command)
+    expect outcome.exit_code == 0
+    expect outcome.stderr == "beacon: warning: only one reading is in the group Spin\n"
+  })
+}

@@ -49,6 +49,16 @@ pub fn Reading.is_sampled_with(self, other: Reading) -> Bool {
   @group is not none and @group == other.group
 }
 
+// Returns the groups that have only one reading, which are usually misspelled.
+pub fn lone_groups(readings: [Reading]) -> List<Name> {
+  var sizes = Map<Name, Int>()
+  for reading in readings {
+    if reading.group is some(group) { sizes.increment(group) }
+  }
+
+  sizes.filter_map((group, size) => if size == 1 { group } else { none })
+}
+
 // Reads a CSV file whose columns are named after Reading's fields.
 pub fn parse(text: Str) -> List<Reading> {
   csv.decode<Reading>(text, ',', csv.RecordOptions { trim_cells: true })
