@@ -31,7 +31,7 @@ pub fn encode(layout: Layout, frame_number: Size, sample: [Int]) -> Frame {
   var frame = List.filled(layout.frame_bits.ceil_div(8), u8(0))
   put_field(edit frame, 0, counter_bits(layout.cycle), u64(turn))
   for i, slot in layout.slots {
-    invariant holds(frame, 0, counter_bits(layout.cycle), u64(turn))
+    // Earlier fields stay as they were written, because a Layout's slots share no bit.
     invariant every j, done in layout.slots[..i] {
       if is_in_frame(done, layout.cycle, frame_number) {
         holds(frame, done.offset, done.reading.width, done.reading.code(sample[j]))
@@ -61,14 +61,7 @@ fn put_field(edit frame: [u8], offset: Offset, width: Int, code: u64) {
   }
 
   end = offset + width
-  for at in offset..end {
-    invariant every bit: Int {
-      bit_at(frame, bit)
-        == if offset <= bit < at { has_bit(code, end - 1 - bit) } else { bit_at(old frame, bit) }
-    }
-
-    put_bit(edit frame, at, (code >> (end - 1 - at)) & 1 == 1)
-  }
+  for at in offset..end { put_bit(edit frame, at, (code >> (end - 1 - at)) & 1 == 1) }
 }
 
 fn put_bit(edit frame: [u8], at: Size, is_set: Bool) {

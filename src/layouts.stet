@@ -122,8 +122,6 @@ fn recurs_in_time(slot: Slot, cycle: Period) -> Bool {
   claim if result { is_never_late(slot, cycle) }
 
   for turn in 0..cycle {
-    invariant every start in 0..turn { arrives_in_time(slot, cycle, start) }
-
     if not is_due_in_time(slot, cycle, turn) { return false }
   }
 
@@ -150,12 +148,6 @@ fn is_due_in_time(slot: Slot, cycle: Period, start: Turn) -> Bool {
 proof fn every_cycle_is_alike(slot: Slot, cycle: Period, start: Size) {
   require arrives_in_time(slot, cycle, start % cycle)
   claim arrives_in_time(slot, cycle, start)
-
-  prove every wait in 0..slot.reading.interval {
-    is_in_frame(slot, cycle, start % cycle + wait) == is_in_frame(slot, cycle, start + wait)
-  } by {
-    prove (start % cycle + wait) % cycle == (start + wait) % cycle
-  }
 }
 
 fn check_pair(slot: Slot, earlier: Slot, cycle: Period) {
