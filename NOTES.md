@@ -13,3 +13,15 @@
 4. An out-of-range value arrives as a flag, and never as some other value. A value in range arrives exactly.
 5. The old ground decoder reads every frame that we write as we meant it.
 6. On the old hand-made layout, our frames are the old encoder's, byte for byte.
+
+## Other rules
+- `plan` takes the shortest cycle that it can fit, so a reading may come more often than was asked. A group comes as often as its most urgent reading needs.
+- The same readings and frame size always give the same layout.
+- If `plan` finds no layout, it writes nothing, and names a frame size that would do if it finds one.
+- `plan` only writes to a folder that's new or empty, since an old one may hold the layout that's in orbit.
+- `plan` refuses an empty list of readings, or a repeated name. A group with one reading only gets a warning.
+- `--frame-bits` includes the counter. It needn't be a multiple of 8.
+- layout.json may be edited by hand. It's refused if it breaks a rule or has an unknown field.
+- In a file of samples, columns are found by name and others are ignored. Every reading needs a whole number that fits 64 bits in every row, even where it isn't due, or the whole file is refused.
+- `decode` reports and skips a line that it can't read, and shows a code that no encoder sends as `damaged`. It prints the rest, and then exits with 1.
+- Frames have no checksum, which is left to the radio link. So a flipped bit can read as another valid value.
