@@ -17,6 +17,7 @@ data Wish { width: readings.Width, interval: SmallInterval, group: Group? }
 test "in the tightest frame, the ground hears everything in time and groups together" (
   wishes: [Wish; 7],
 ) {
+  set_time_limit(5m)  // Each case searches in full at several sizes that are too small.
   wanted = List.filled_by(
     7,
     i => reading("r{i}", wishes[i].width, wishes[i].interval, wishes[i].group?.name),
