@@ -1,6 +1,6 @@
 // The encoder that replaces legacy/encoder.c. legacy/beacon.h describes the format.
 import codec
-import ./layouts { Layout, Offset, Slot, counter_bits, is_in_frame }
+import ./layouts { Layout, Offset, Period, Slot, arrives_in_time, counter_bits, is_in_frame }
 
 pub type Frame = List<u8>
 
@@ -15,17 +15,28 @@ spec fn holds(frame: [u8], offset: Int, width: Int, code: u64) -> Bool {
   every at in offset..offset + width { bit_at(frame, at) == has_bit(code, offset + width - 1 - at) }
 }
 
+// The frame holds its turn, and the code of every reading that's due in it.
+pub spec fn is_encoding(frame: [u8], layout: Layout, frame_number: Int, sample: [Int]) -> Bool {
+  frame_number >= 0
+    and sample.size == layout.slots.size
+    and frame.size == layout.frame_bits.ceil_div(8)
+    and holds(frame, 0, counter_bits(layout.cycle), u64(frame_number % layout.cycle))
+    and every i, slot in layout.slots {
+      if is_in_frame(slot, layout.cycle, frame_number) {
+        holds(frame, slot.offset, slot.reading.width, slot.reading.code(sample[i]))
+      }
+    }
+}
+
+// There's a frame for each sample, in order, and their numbers count up from `first_frame`.
+pub spec fn is_run(run: [Frame], layout: Layout, samples: [Sample], first_frame: Int) -> Bool {
+  run.size == samples.size
+    and every i, frame in run { is_encoding(frame, layout, first_frame + i, samples[i]) }
+}
+
 pub fn encode(layout: Layout, frame_number: Size, sample: [Int]) -> Frame {
   require sample.size == layout.slots.size
-
-  // The finished frame holds its turn, and the code of every reading that's due in it.
-  claim result.size == layout.frame_bits.ceil_div(8)
-  claim holds(result, 0, counter_bits(layout.cycle), u64(frame_number % layout.cycle))
-  claim every i, slot in layout.slots {
-    if is_in_frame(slot, layout.cycle, frame_number) {
-      holds(result, slot.offset, slot.reading.width, slot.reading.code(sample[i]))
-    }
-  }
+  claim is_encoding(result, layout, frame_number, sample)
 
   turn = frame_number % layout.cycle
   var frame = List.filled(layout.frame_bits.ceil_div(8), u8(0))
@@ -47,7 +58,60 @@ pub fn encode(layout: Layout, frame_number: Size, sample: [Int]) -> Frame {
 }
 
 pub fn encode_all(layout: Layout, samples: [Sample], first_frame: Size = 0) -> List<Frame> {
+  claim is_run(result, layout, samples, first_frame)
+
   List.filled_by(samples.size, i => encode(layout, first_frame + i, samples[i]))
+}
+
+// The frame's own counter tells the ground that the reading is in it, and its field has this value.
+spec fn delivers(frame: [u8], cycle: Period, slot: Slot, value: Int) -> Bool {
+  any turn in 0..cycle {
+    holds(frame, 0, counter_bits(cycle), u64(turn))
+      and turn % slot.period == slot.phase
+      and holds(frame, slot.offset, slot.reading.width, slot.reading.code(value))
+  }
+}
+
+// Whenever the ground starts to listen, it gets a fresh value of each reading within that reading's
+// interval.
+pub proof fn no_reading_is_late(
+  run: [Frame],
+  layout: Layout,
+  samples: [Sample],
+  first_frame: Size,
+  row: Size,
+  start: Size,
+) {
+  require is_run(run, layout, samples, first_frame), row < layout.slots.size
+  require first_frame + run.size <= Size.largest()
+  require start + layout.slots[row].reading.interval <= run.size
+  claim any i in start..start + layout.slots[row].reading.interval {
+    delivers(run[i], layout.cycle, layout.slots[row], samples[i][row])
+  }
+
+  slot = layout.slots[row]
+  prove arrives_in_time(slot, layout.cycle, first_frame + start)
+  prove every wait in 0..slot.reading.interval {
+    if is_in_frame(slot, layout.cycle, first_frame + start + wait) {
+      delivers(run[start + wait], layout.cycle, slot, samples[start + wait][row])
+    }
+  } by {
+    prove is_encoding(run[start + wait], layout, first_frame + start + wait, samples[start + wait])
+  }
+}
+
+// A file that carries on from an earlier one makes one run with it, so nothing is late in between.
+pub proof fn runs_join(
+  layout: Layout,
+  first_frame: Size,
+  earlier: [Frame],
+  earlier_samples: [Sample],
+  later: [Frame],
+  later_samples: [Sample],
+) {
+  require is_run(earlier, layout, earlier_samples, first_frame)
+  require is_run(later, layout, later_samples, first_frame + earlier.size)
+  claim is_run(earlier + later, layout, earlier_samples + later_samples, first_frame)
 }
 
 // A line for each frame.

@@ -19,6 +19,12 @@ test "a frame has its turn, what's due from its own sample, and zeros elsewhere"
   ]
 }
 
+test "a run can start at any frame, and its turn follows from the whole number" {
+  first_frame = each(1, 256, 65_536, 1 << 32, 1 << 40)  // Each is 1 more than a multiple of 3.
+  expect encode_all(small_layout(), [[-100, 5], [-99, 6], [157, 6]], first_frame)
+    == [[0b01_000000, 0b000_101_00], [0b10_000000, 0b001_000_00], [0b00_100000, 0b001_000_00]]
+}
+
 test "a flagged value leaves its neighbors alone" {
   wild = each(-101, 301, 412, Int.min_value(), Int.max_value())
   expect encode(small_layout(), 1, [wild, 0]) == [0b01_111111, 0b111_000_00]

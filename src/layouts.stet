@@ -57,7 +57,7 @@ spec fn share_no_bit(a: Slot, b: Slot, cycle: Period) -> Bool {
   }
 }
 
-spec fn arrives_in_time(slot: Slot, cycle: Period, start: Int) -> Bool {
+pub spec fn arrives_in_time(slot: Slot, cycle: Period, start: Int) -> Bool {
   any wait in 0..slot.reading.interval { is_in_frame(slot, cycle, start + wait) }
 }
 

@@ -95,6 +95,23 @@ test "encode can carry on in the middle of a cycle" with scenarios {
   })
 }
 
+test "a slow reading isn't late from one file to the next, in a cycle of 3" with scenarios {
+  with_tool(() => {
+    write_file("readings.csv", header + "a,6,3,0,9,\nb,6,3,0,9,\nc,6,3,0,9,\n")
+    expect run_command(plan_command).exit_code == 0
+
+    // The counter is the top two bits, and then come a, b and c in turn.
+    write_file("earlier.csv", "a,b,c\n" + "1,2,3\n".repeat(256))
+    write_file("later.csv", "a,b,c\n4,5,6\n4,5,6\n")
+    expect run_command("encode out/layout.json earlier.csv")
+      == CommandResult { stdout: "01\n42\n83\n".repeat(85) + "01\n" }
+    for first_frame in [256, 65_536, 4_294_967_293] {
+      expect run_command("encode out/layout.json later.csv --first-frame {first_frame}")
+        == CommandResult { stdout: "45\n86\n" }
+    }
+  })
+}
+
 test "encode refuses a layout that was edited to break a rule" with scenarios {
   with_tool(() => {
     expect run_command(plan_command).exit_code == 0
