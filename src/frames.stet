@@ -1,6 +1,8 @@
 // The encoder that replaces legacy/encoder.c. legacy/beacon.h describes the format.
 import codec
-import ./layouts { Layout, Offset, Period, Slot, arrives_in_time, counter_bits, is_in_frame }
+import ./layouts {
+  Layout, Offset, Period, Slot, arrives_in_time, counter_bits, is_in_frame, uses_bit,
+}
 
 pub type Frame = List<u8>
 
@@ -15,12 +17,22 @@ spec fn holds(frame: [u8], offset: Int, width: Int, code: u64) -> Bool {
   every at in offset..offset + width { bit_at(frame, at) == has_bit(code, offset + width - 1 - at) }
 }
 
-// The frame holds its turn, and the code of every reading that's due in it.
+// Past the counter, no bit is set unless one of these readings has it in this frame.
+spec fn is_otherwise_zero(frame: [u8], slots: [Slot], cycle: Period, frame_number: Int) -> Bool {
+  every at in counter_bits(cycle)..frame.size * 8 {
+    if bit_at(frame, at) {
+      any slot in slots { uses_bit(slot, cycle, frame_number, at) }
+    }
+  }
+}
+
+// The frame holds its turn, the code of every reading that's due in it, and nothing else.
 pub spec fn is_encoding(frame: [u8], layout: Layout, frame_number: Int, sample: [Int]) -> Bool {
   frame_number >= 0
     and sample.size == layout.slots.size
     and frame.size == layout.frame_bits.ceil_div(8)
     and holds(frame, 0, counter_bits(layout.cycle), u64(frame_number % layout.cycle))
+    and is_otherwise_zero(frame, layout.slots, layout.cycle, frame_number)
     and every i, slot in layout.slots {
       if is_in_frame(slot, layout.cycle, frame_number) {
         holds(frame, slot.offset, slot.reading.width, slot.reading.code(sample[i]))
@@ -42,6 +54,8 @@ pub fn encode(layout: Layout, frame_number: Size, sample: [Int]) -> Frame {
   var frame = List.filled(layout.frame_bits.ceil_div(8), u8(0))
   put_field(edit frame, 0, counter_bits(layout.cycle), u64(turn))
   for i, slot in layout.slots {
+    invariant is_otherwise_zero(frame, layout.slots, layout.cycle, frame_number)
+
     // Earlier fields stay as they were written, because a Layout's slots share no bit.
     invariant every j, done in layout.slots[..i] {
       if is_in_frame(done, layout.cycle, frame_number) {

@@ -45,7 +45,7 @@ pub spec fn is_in_frame(slot: Slot, cycle: Period, frame: Int) -> Bool {
   frame % cycle % slot.period == slot.phase
 }
 
-spec fn uses_bit(slot: Slot, cycle: Period, frame: Int, bit: Int) -> Bool {
+pub spec fn uses_bit(slot: Slot, cycle: Period, frame: Int, bit: Int) -> Bool {
   is_in_frame(slot, cycle, frame) and slot.offset <= bit < slot.offset + slot.reading.width
 }
 
@@ -74,6 +74,7 @@ spec fn keep_group(a: Slot, b: Slot, cycle: Period) -> Bool {
 // A frame starts with its turn, in this many bits.
 pub fn counter_bits(cycle: Period) -> Int {
   claim 0 <= result <= 8 and cycle <= 1 << result
+  claim result == 0 or cycle > 1 << (result - 1)  // The old decoder expects as few as will do.
 
   (cycle - 1).bit_width()
 }
