@@ -1,6 +1,6 @@
 // Checks our frames against the old C code.
-import ./frames { Frame, Sample }
-import ./layouts { Layout, Slot }
+import ./frames { Frame, Sample, is_run }
+import ./layouts { Layout, Slot, is_in_frame }
 import ./legacy { Decoded, Field, Legacy, Row, Table }
 import ./readings { Reading }
 
@@ -15,7 +15,26 @@ Mismatch is Shown {
   }
 }
 
+spec fn is_row_of(row: Row, slot: Slot) -> Bool {
+  row.name == slot.reading.name
+    and row.offset == slot.offset
+    and row.width == slot.reading.width
+    and row.period == slot.period
+    and row.phase == slot.phase
+    and row.low == slot.reading.low
+    and row.high == slot.reading.high
+}
+
+spec fn is_table_of(old_table: Table, layout: Layout) -> Bool {
+  old_table.frame_bits == layout.frame_bits
+    and old_table.cycle == layout.cycle
+    and old_table.rows.size == layout.slots.size
+    and every i, row in old_table.rows { is_row_of(row, layout.slots[i]) }
+}
+
 pub fn old_table(layout: Layout) -> Table {
+  claim is_table_of(result, layout)
+
   rows = layout.slots.map(slot => Row {
     name: slot.reading.name,
     offset: u16(slot.offset),
@@ -50,11 +69,53 @@ pub fn hand_layout() -> Layout {
   }
 }
 
+// A value in range arrives exactly, and any other arrives as the flag.
+spec fn arrives_as(heard: legacy.Value, reading: Reading, value: Int) -> Bool {
+  if reading.low <= value <= reading.high { heard == :good(value) } else { heard == :out_of_range }
+}
+
+// The ground has the frame's turn and every reading that's due, and no value that wasn't sampled.
+spec fn is_heard(heard: Decoded, layout: Layout, frame_number: Int, sample: [Int]) -> Bool {
+  heard.turn == frame_number % layout.cycle
+    and every field in heard.fields {
+      layout.slots.get(field.row) is some(slot)
+        and sample.get(field.row) is some(value)
+        and is_in_frame(slot, layout.cycle, frame_number)
+        and arrives_as(field.value, slot.reading, value)
+    }
+    and every row, slot in layout.slots {
+      if is_in_frame(slot, layout.cycle, frame_number) {
+        any field in heard.fields { field.row == row }
+      }
+    }
+}
+
+// The old decoder was given these very frames and the layout's table, and heard every sample.
+pub spec fn was_read_back(
+  run: [Frame],
+  layout: Layout,
+  samples: [Sample],
+  first_frame: Int,
+) -> Bool {
+  any Legacy.decode(given, sent) returned heard {
+    is_table_of(given, layout)
+      and sent == run
+      and heard.size >= samples.size
+      and every i, sample in samples { is_heard(heard[i], layout, first_frame + i, sample) }
+  }
+}
+
 // Encodes the samples, and fails unless the old decoder reads all of them back.
 pub fn verified_frames(layout: Layout, samples: [Sample], first_frame: Size = 0) -> List<Frame> {
+  claim if succeeds { is_run(result, layout, samples, first_frame) }
+  claim if succeeds { was_read_back(result, layout, samples, first_frame) }
+
   encoded = frames.encode_all(layout, samples, first_frame)
   decoded = Legacy.decode(old_table(layout), encoded)
   for i, sample in samples {
+    invariant i <= decoded.size
+    invariant every j in 0..i { is_heard(decoded[j], layout, first_frame + j, samples[j]) }
+
     number = first_frame + i
     if decoded.get(i) != meaning(layout, number, sample) { fail Mismatch.misread(number) }
   }
@@ -64,6 +125,8 @@ pub fn verified_frames(layout: Layout, samples: [Sample], first_frame: Size = 0)
 
 // What the ground should learn from a frame.
 fn meaning(layout: Layout, frame_number: Size, sample: [Int]) -> Decoded {
+  claim is_heard(result, layout, frame_number, sample)
+
   turn = frame_number % layout.cycle
   var fields = List<Field>()
   for row, slot in layout.slots {

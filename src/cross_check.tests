@@ -38,3 +38,22 @@ test "a decoder that changes a value, or drops a frame, is noticed" {
   Legacy.decode.answer_next(decoded)
   expect verified_frames(layout, hand_samples()) fails Mismatch.misread(5)
 }
+
+type Misreading = wrong_turn | wrong_value | lost_field | extra_field | lost_frames
+
+test "any misreading is noticed in any frame, which is named by its number" {
+  layout = hand_layout()
+  at = each(0, 6, 255, 299)
+  values = List.filled(300, layout.slots.map(slot => slot.reading.low))
+  var decoded = Legacy.decode(old_table(layout), frames.encode_all(layout, values, 1001))
+  match each(Misreading.all) {
+    :wrong_turn => decoded[at].turn += 1
+    :wrong_value => decoded[at].fields[0].value = :out_of_range
+    :lost_field => _ = decoded[at].fields.pop()
+    :extra_field => decoded[at].fields.push(Field { row: 0, value: :good(0) })
+    :lost_frames => decoded.truncate(at)
+  }
+
+  Legacy.decode.answer_next(decoded)
+  expect verified_frames(layout, values, 1001) fails Mismatch.misread(1001 + at)
+}
