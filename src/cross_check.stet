@@ -51,6 +51,8 @@ pub fn old_table(layout: Layout) -> Table {
 // The old table doesn't say what was required, so each reading's interval is taken to be its
 // period.
 pub fn hand_layout() -> Layout {
+  claim any Legacy.hand_table() returned given { is_table_of(given, result) }
+
   hand = Legacy.hand_table()
   slots = hand.rows.map(row => {
     reading = Reading {
@@ -143,9 +145,32 @@ fn meaning(layout: Layout, frame_number: Size, sample: [Int]) -> Decoded {
   Decoded { turn, fields }
 }
 
+// The old encoder was given this sample as this frame, and returned these bytes.
+spec fn old_encoder_gave(frame: [u8], frame_number: Int, sample: [Int]) -> Bool {
+  any Legacy.encode(number, values) returned bytes {
+    number == frame_number and values == sample and bytes == frame
+  }
+}
+
+// For every one of the samples, the old encoder gave the bytes of our frame.
+pub spec fn encoders_agreed(samples: [Sample]) -> Bool {
+  any verified_frames(layout, given, first_frame) returned ours {
+    hand_layout returned layout
+      and given == samples
+      and first_frame == 0
+      and ours.size == samples.size
+      and every i, frame in ours { old_encoder_gave(frame, i, samples[i]) }
+  }
+}
+
 // Fails unless both encoders give the same bytes for these samples of the hand-made layout.
 pub fn compare_encoders(samples: [Sample]) {
-  for number, frame in verified_frames(hand_layout(), samples) {
+  claim if succeeds { encoders_agreed(samples) }
+
+  ours = verified_frames(hand_layout(), samples)
+  for number, frame in ours {
+    invariant every i in 0..number { old_encoder_gave(ours[i], i, samples[i]) }
+
     if frame != Legacy.encode(number, samples[number]) { fail Mismatch.other_bytes(number) }
   }
 }

@@ -31,6 +31,15 @@ test "different bytes are noticed" {
   expect compare_encoders(hand_samples()) fails Mismatch.other_bytes(0)
 }
 
+test "one different bit is noticed in any frame" {
+  values = hand_samples()
+  at = each(0..48)
+  var old_frames = frames.encode_all(hand_layout(), values)
+  old_frames[at][at % 8] ^= 1
+  for frame in old_frames[..at + 1] { Legacy.encode.answer_next(frame) }
+  expect compare_encoders(values) fails Mismatch.other_bytes(at)
+}
+
 test "a decoder that changes a value, or drops a frame, is noticed" {
   layout = hand_layout()
   var decoded = Legacy.decode(old_table(layout), frames.encode_all(layout, hand_samples()))

@@ -5,7 +5,7 @@ import file_trees
 import io
 import system
 import ./cross_check
-import ./frames
+import ./frames { Sample }
 import ./ground
 import ./layout_text
 import ./layouts { FrameBits, Layout, max_frame_bits }
@@ -103,7 +103,31 @@ fn save_new_folder(folder: cli.File, files: [(Str, Text)]) {
   }
 }
 
+// Reading this file gave this text.
+spec fn was_read(file: cli.File, text: Str) -> Bool {
+  any io.read_text(path, _) returned contents { path == file.path() and contents == text }
+}
+
+spec fn has_layout(file: cli.File, layout: Layout) -> Bool {
+  any layout_text.from_json(text) returned parsed { was_read(file, text) and parsed == layout }
+}
+
+spec fn has_samples(file: cli.File, layout: Layout, values: [Sample]) -> Bool {
+  any samples.from_csv(given, text) returned parsed {
+    was_read(file, text) and given == layout and parsed == values
+  }
+}
+
 fn encode(layout_file: cli.File, samples_file: cli.File, options: Encode) -> Text {
+  claim if succeeds {
+    any cross_check.verified_frames(layout, values, first_frame) returned sent {
+      has_layout(layout_file, layout)
+        and has_samples(samples_file, layout, values)
+        and first_frame == options.first_frame
+        and result == frames.to_hex(sent)
+    }
+  }
+
   layout = load(layout_file, layout_text.from_json)
   values = load(samples_file, text => samples.from_csv(layout, text))
   frames.to_hex(cross_check.verified_frames(layout, values, options.first_frame))
@@ -122,6 +146,17 @@ fn decode(layout_file: cli.File, log_file: cli.File) {
 }
 
 fn compare(samples_file: cli.File?) -> Text {
+  claim if succeeds {
+    any cross_check.compare_encoders(values) returned _ {
+      result == agreement(values.size) and any cross_check.hand_layout() returned layout {
+        match samples_file {
+          some(file) => has_samples(file, layout, values)
+          none => samples.generate(layout) returned values
+        }
+      }
+    }
+  }
+
   layout = cross_check.hand_layout()
   values = match samples_file {
     some(file) => load(file, text => samples.from_csv(layout, text))
@@ -129,7 +164,11 @@ fn compare(samples_file: cli.File?) -> Text {
   }
 
   cross_check.compare_encoders(values)
-  "On the hand-made layout, both encoders gave the same bytes for {values.size.with_noun("frame", "frames")}.\n"
+  agreement(values.size)
+}
+
+fn agreement(frame_count: Size) -> Text {
+  "On the hand-made layout, both encoders gave the same bytes for {frame_count.with_noun("frame", "frames")}.\n"
 }
 
 fn run(command: Command) {
