@@ -129,7 +129,11 @@ pub proof fn runs_join(
 }
 
 // A line for each frame.
-pub fn to_hex(frames: [Frame]) -> Text { frames.map(frame => "{codec.hex(frame)}\n").join("") }
+pub fn to_hex(frames: [Frame]) -> Text {
+  claim result == frames.flat_map(frame => codec.hex_of(frame) + ['\n'])
+
+  frames.map(frame => "{codec.hex(frame)}\n").join("")
+}
 
 fn put_field(edit frame: [u8], offset: Offset, width: Int, code: u64) {
   require 0 <= width <= 32, offset + width <= frame.size * 8

@@ -32,6 +32,27 @@ data Encode {
 Command is cli.Cli
 Plan is cli.Cli { out as "--out FOLDER" }
 
+// Each command prints only what its own function returned, so the claims on those functions are
+// about what the user gets.
+claim never uses Stdout except [io.write_stdout, cli.read, cli.report]
+
+claim before io.write_stdout(text) {
+  any cli.read<Command>(_, _, _, _, _) returned command { is_output_of(command, text) }
+}
+
+spec fn is_output_of(command: Command, text: [u8]) -> Bool {
+  match command {
+    :plan(file, options) => plan(file, options) returned text
+    :encode(layout, values, options) => encode(layout, values, options) returned text
+    :decode(layout_file, log_file) => any ground.decode_log(layout, log) returned report {
+      has_layout(layout_file, layout)
+        and io.read(log_file.path(), _) returned log
+        and report.csv == text
+    }
+    :compare(values) => compare(values) returned text
+  }
+}
+
 data Failure { message: Text }
 
 Failure is Shown {

@@ -2,6 +2,7 @@
 import server/scenarios {
   CommandResult, check_all_or_nothing, check_concurrent, read_file, run_command, write_file,
 }
+import ./legacy { Legacy }
 
 const header = "name,width,interval,low,high,group\n"
 const wanted = header + "volts,3,1,0,6,\nx,2,2,-1,1,spin\ny,2,5,-1,1,spin\nheat,4,2,10,20,\n"
@@ -151,5 +152,26 @@ test "a misspelled group gets a warning" with scenarios {
     outcome = run_command(plan_command)
     expect outcome.exit_code == 0
     expect outcome.stderr == "beacon: warning: only one reading is in the group Spin\n"
+  })
+}
+
+test "encode prints nothing if the old decoder doesn't read it back" with scenarios {
+  with_tool(() => {
+    expect run_command(plan_command).exit_code == 0
+    Legacy.decode.answer_next([])
+    expect run_command("encode out/layout.json out/samples.csv --first-frame 300")
+      == refusal("the old decoder didn't read back what was put in frame 300")
+  })
+}
+
+test "compare fails if the encoders differ only in a file's last row" with scenarios {
+  layout = cross_check.hand_layout()
+  values = List.filled(100, List.filled(layout.slots.size, 3))
+  with_tool(() => {
+    write_file("log.csv", samples.to_csv(layout, values))
+    for frame in frames.encode_all(layout, values[..99]) { Legacy.encode.answer_next(frame) }
+    Legacy.encode.answer_next([])
+    expect run_command("compare log.csv")
+      == refusal("the old encoder gives other bytes for frame 99")
   })
 }
