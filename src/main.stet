@@ -40,6 +40,10 @@ claim before io.write_stdout(text) {
   any cli.read<Command>(_, _, _, _, _) returned command { is_output_of(command, text) }
 }
 
+// Only `plan` writes files.
+claim never uses files except [files.read, save_new_folder]
+claim never uses save_new_folder except [plan]
+
 spec fn is_output_of(command: Command, text: [u8]) -> Bool {
   match command {
     :plan(file, options) => plan(file, options) returned text
@@ -83,10 +87,31 @@ fn layout_for(wanted: [Reading], frame_bits: FrameBits) -> Layout {
     else fail PlanError.not_found(frame_bits, planner.bits_that_suffice(wanted, frame_bits))
 }
 
+spec fn is_planned_from(file: cli.File, frame_bits: FrameBits, layout: Layout) -> Bool {
+  any readings.parse(text) returned wanted {
+    was_read(file, text)
+      and layout.frame_bits == frame_bits
+      and planner.is_for(layout.slots, wanted)
+  }
+}
+
 fn plan(file: cli.File, options: Plan) -> Text {
-  // Nothing is written unless both checks against the old code have passed.
-  claim before save_new_folder(_, _) {
-    cross_check.verified_frames returned _ and compare returned _
+  // Nothing is written unless both checks against the old code have passed, and what's written is
+  // the layout and the frames that were checked.
+  claim before save_new_folder(folder, files) {
+    compare returned _
+      and folder == options.out
+      and any cross_check.verified_frames(layout, values, first_frame) returned sent {
+        is_planned_from(file, options.frame_bits, layout)
+          and samples.generate(layout) returned values
+          and first_frame == 0
+          and files == [
+            ("layout.json", layout_text.to_json(layout)),
+            ("layout.c", layout_text.to_c(layout)),
+            ("samples.csv", samples.to_csv(layout, values)),
+            ("frames.hex", frames.to_hex(sent)),
+          ]
+      }
   }
 
   layout = load(file, text => layout_for(readings.parse(text), options.frame_bits))

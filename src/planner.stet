@@ -19,7 +19,7 @@ pub fn plan(wanted: [Reading], frame_bits: FrameBits) -> Layout? {
   }
 }
 
-spec fn is_for(slots: [Slot], wanted: [Reading]) -> Bool {
+pub spec fn is_for(slots: [Slot], wanted: [Reading]) -> Bool {
   slots.size == wanted.size and every i, slot in slots { slot.reading == wanted[i] }
 }
 

@@ -9,6 +9,8 @@ const probe_count = 6
 // Returns whole cycles of samples, in which every reading sends every one of its probes. Neighbors
 // send different probes, so that a field which spills into the next one shows.
 pub fn generate(layout: Layout) -> List<Sample> {
+  claim result.size == probe_count * layout.cycle
+
   List.filled_by(probe_count * layout.cycle, frame_number => {
     List.filled_by(layout.slots.size, i => {
       values = probes(layout.slots[i].reading)
