@@ -40,6 +40,11 @@ pub type Layout {
     every j in 0..i { keep_group(@slots[i], @slots[j], @cycle) }
   }
 
+  // A name picks out one reading, as it has to in a file of samples and in what's decoded.
+  claim every i in 0..@slots.size {
+    every j in 0..i { @slots[i].reading.name != @slots[j].reading.name }
+  }
+
 // The claims count frames from the first one ever sent, so they run on across the cycle's end.
 pub spec fn is_in_frame(slot: Slot, cycle: Period, frame: Int) -> Bool {
   frame % cycle % slot.period == slot.phase
@@ -69,6 +74,19 @@ spec fn keep_group(a: Slot, b: Slot, cycle: Period) -> Bool {
   a.reading.group is none
     or a.reading.group != b.reading.group
     or every frame: Size { is_in_frame(a, cycle, frame) == is_in_frame(b, cycle, frame) }
+}
+
+spec fn can_coexist(a: Slot, b: Slot, cycle: Period) -> Bool {
+  a.reading.name != b.reading.name and share_no_bit(a, b, cycle) and keep_group(a, b, cycle)
+}
+
+spec fn keeps_the_rules(frame_bits: FrameBits, cycle: Period, slots: [Slot]) -> Bool {
+  counter_bits(cycle) <= frame_bits and every i, slot in slots {
+    counter_bits(cycle) <= slot.offset
+      and slot.offset + slot.reading.width <= frame_bits
+      and is_never_late(slot, cycle)
+      and every j in 0..i { can_coexist(slot, slots[j], cycle) }
+  }
 }
 
 // A frame starts with its turn, in this many bits.
@@ -108,6 +126,9 @@ pub fn Layout.checked(frame_bits: FrameBits, cycle: Period, take slots: List<Slo
     result.frame_bits == frame_bits and result.cycle == cycle and result.slots == old slots
   }
 
+  // No good layout is refused.
+  claim if keeps_the_rules(frame_bits, cycle, old slots) { succeeds }
+
   if counter_bits(cycle) > frame_bits { fail Fault.no_room_for_counter }
   for i, slot in slots {
     name = slot.reading.name
@@ -120,7 +141,7 @@ pub fn Layout.checked(frame_bits: FrameBits, cycle: Period, take slots: List<Slo
 }
 
 fn recurs_in_time(slot: Slot, cycle: Period) -> Bool {
-  claim if result { is_never_late(slot, cycle) }
+  claim result == is_never_late(slot, cycle)
 
   for turn in 0..cycle {
     if not is_due_in_time(slot, cycle, turn) { return false }
@@ -134,13 +155,21 @@ fn recurs_in_time(slot: Slot, cycle: Period) -> Bool {
 }
 
 fn is_due_in_time(slot: Slot, cycle: Period, start: Turn) -> Bool {
-  claim if result { arrives_in_time(slot, cycle, start) }
+  claim result == arrives_in_time(slot, cycle, start)
 
   for wait in 0..min(slot.reading.interval, cycle) {
+    invariant every earlier in 0..wait { not is_in_frame(slot, cycle, start + earlier) }
+
     if slot.is_due((start + wait) % cycle) {
       prove is_in_frame(slot, cycle, start + wait)
       return true
     }
+  }
+
+  // To wait for longer than a cycle only brings the same turns again.
+  prove every wait in 0..slot.reading.interval { not is_in_frame(slot, cycle, start + wait) } by {
+    prove (start + wait) % cycle == (start + wait % cycle) % cycle
+    prove not is_in_frame(slot, cycle, start + wait % cycle)
   }
 
   false
@@ -152,9 +181,7 @@ proof fn every_cycle_is_alike(slot: Slot, cycle: Period, start: Size) {
 }
 
 fn check_pair(slot: Slot, earlier: Slot, cycle: Period) {
-  claim if succeeds {
-    share_no_bit(slot, earlier, cycle) and keep_group(slot, earlier, cycle)
-  }
+  claim succeeds == can_coexist(slot, earlier, cycle)
 
   a = earlier.reading
   b = slot.reading
@@ -166,7 +193,7 @@ fn check_pair(slot: Slot, earlier: Slot, cycle: Period) {
 }
 
 fn overlap(a: Slot, b: Slot, cycle: Period) -> Bool {
-  claim result or share_no_bit(a, b, cycle)
+  claim result != share_no_bit(a, b, cycle)
 
   if a.end() <= b.offset or b.end() <= a.offset { return false }
   for turn in 0..cycle {
@@ -176,21 +203,28 @@ fn overlap(a: Slot, b: Slot, cycle: Period) -> Bool {
       }
     }
 
-    if a.is_due(turn) and b.is_due(turn) { return true }
+    if a.is_due(turn) and b.is_due(turn) {
+      spec bit = max(a.offset, b.offset)
+      prove uses_bit(a, cycle, turn, bit) and uses_bit(b, cycle, turn, bit)
+      return true
+    }
   }
 
   false
 }
 
 fn have_same_turns(a: Slot, b: Slot, cycle: Period) -> Bool {
-  claim if result { keep_group(a, b, cycle) }
+  claim result == every frame: Size { is_in_frame(a, cycle, frame) == is_in_frame(b, cycle, frame) }
 
   for turn in 0..cycle {
     invariant every frame: Size {
       if frame % cycle < turn { is_in_frame(a, cycle, frame) == is_in_frame(b, cycle, frame) }
     }
 
-    if a.is_due(turn) != b.is_due(turn) { return false }
+    if a.is_due(turn) != b.is_due(turn) {
+      prove is_in_frame(a, cycle, turn) != is_in_frame(b, cycle, turn)
+      return false
+    }
   }
 
   true
