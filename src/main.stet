@@ -180,6 +180,10 @@ fn encode(layout_file: cli.File, samples_file: cli.File, options: Encode) -> Tex
 }
 
 fn decode(layout_file: cli.File, log_file: cli.File) {
+  claim if succeeds {
+    every ground.decode_log returned report { report.problems.is_empty() }
+  }
+
   layout = load(layout_file, layout_text.from_json)
   log = io.read(log_file.path()) catch e { fail Failure { message: "{e.unquoted()}" } }
   report = ground.decode_log(layout, log)
@@ -218,6 +222,12 @@ fn agreement(frame_count: Size) -> Text {
 }
 
 fn run(command: Command) {
+  claim if succeeds {
+    io.write_stdout.calls.size == 1 and io.write_stdout never failed
+  }
+
+  claim if succeeds and command is :plan(_, _) { save_new_folder returned _ }
+
   match command {
     :plan(file, options) => io.write_stdout(plan(file, options))
     :encode(layout, values, options) => io.write_stdout(encode(layout, values, options))

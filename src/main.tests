@@ -146,6 +146,27 @@ test "decode prints what it could read, and fails if that isn't everything" with
   })
 }
 
+test "decode reports every problem, and doesn't take a missing log for an empty one"
+    with scenarios {
+  with_tool(() => {
+    expect run_command(plan_command).exit_code == 0
+    expect run_command("decode out/layout.json pass.hex")
+      == refusal("pass.hex: no such file or folder")
+
+    write_file("pass.hex", "f4f4\n 8b\t\n")
+    expect run_command("decode out/layout.json pass.hex") == CommandResult {
+      exit_code: 1,
+      stdout: "line,turn,reading,value\n2,1,volts,0\n2,1,heat,damaged\n",
+      stderr: """
+        pass.hex: line 1: it's the wrong length for this layout
+        pass.hex: line 2: heat is damaged
+        beacon: pass.hex: not all of it could be read
+
+        """,
+    }
+  })
+}
+
 test "a misspelled group gets a warning" with scenarios {
   with_tool(() => {
     write_file("readings.csv", header + "x,2,1,0,1,spin\ny,2,1,0,1,spin\nz,2,1,0,1,Spin\n")
