@@ -9,12 +9,28 @@ data SavedLayout { frame_bits: FrameBits, cycle: Period, slots: List<Slot> }
 
 SavedLayout is Json { is_saved = true }
 
+spec fn describes(saved: SavedLayout, layout: Layout) -> Bool {
+  saved.frame_bits == layout.frame_bits
+    and saved.cycle == layout.cycle
+    and saved.slots == layout.slots
+}
+
 pub fn to_json(layout: Layout) -> Text {
+  claim any json.encode<SavedLayout>(saved) returned text {
+    describes(saved, layout) and result == json.pretty(text) + "\n"
+  }
+
   saved = SavedLayout { frame_bits: layout.frame_bits, cycle: layout.cycle, slots: layout.slots }
   json.pretty(json.encode(saved)) + "\n"
 }
 
 pub fn from_json(text: Str) -> Layout {
+  claim if succeeds {
+    any json.decode_strict<SavedLayout>(source, _, _) returned saved {
+      source == text and describes(saved, result)
+    }
+  }
+
   saved = json.decode_strict<SavedLayout>(text)
   Layout.checked(saved.frame_bits, saved.cycle, saved.slots)
 }

@@ -11,6 +11,21 @@ fn two_slots() -> Layout {
 
 test "a layout reads back from its JSON" { expect from_json(to_json(two_slots())) == two_slots() }
 
+test "every field reads back from the JSON, at any size" (
+  cycle: Period,
+  width: readings.Width,
+  interval: readings.Interval,
+  low: Int,
+  has_group: Bool,
+) {
+  group: readings.Name? = if has_group { "g" } else { none }
+  high = low.checked_add((1 << width) - 2) else Int.max_value()
+  reading = Reading { name: "a", width, interval: max(interval, cycle), low, high, group }
+  slot = Slot { reading, offset: 2048 - width, period: cycle, phase: cycle - 1 }
+  layout = Layout.checked(2048, cycle, [slot])
+  expect from_json(to_json(layout)) == layout
+}
+
 test "a file that was edited by hand has to keep the rules" {
   text = to_json(two_slots())
   expect from_json(text.replace(`"phase": 1`, `"phase": 0`)) fails layouts.Fault.overlap("a", "b")
