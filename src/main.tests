@@ -196,3 +196,92 @@ test "compare fails if the encoders differ only in a file's last row" with scena
       == refusal("the old encoder gives other bytes for frame 99")
   })
 }
+
+type TurnCount = Int where 1 <= it <= 7
+type Slack = Int where 0 <= it <= 3
+data Shape { width: readings.Width, low: i32, slack: Slack }
+
+// One reading is in every frame, and `count` groups of two have to take turns beside it.
+fn crowded_readings(count: TurnCount, shapes: [Shape; 3]) -> List<Reading> {
+  List.filled_by(1 + 2 * count, i => {
+    shape = shapes[if i == 0 { 0 } else { 1 + i % 2 }]
+    Reading {
+      name: "r{i}",
+      width: shape.width,
+      interval: if i == 0 { 1 } else { count + shape.slack },
+      low: shape.low,
+      high: shape.low + (1 << shape.width) - 2,
+      group: if i == 0 { none } else { "g{(i + 1) / 2}" },
+    }
+  })
+}
+
+// Encodes the rows, whose columns are in reverse order, and returns the hex.
+fn encode_rows(asked: [Reading], rows: [List<Int>], first_frame: Int) -> Text {
+  var text = asked.reversed().map(reading => reading.name).join(",") + "\n"
+  for row in rows {
+    text.add(row.reversed().map(value => "{value}").join(",") + "\n")
+  }
+
+  write_file("log.csv", text)
+  outcome = run_command("encode out/layout.json log.csv --first-frame {first_frame}")
+  expect outcome.exit_code == 0
+  outcome.stdout
+}
+
+// Returns what `decode` prints, by the frame's position and the reading's name.
+fn decode_hex(hex: Str) -> Map<(Int, Text), Text> {
+  write_file("pass.hex", hex)
+  outcome = run_command("decode out/layout.json pass.hex")
+  expect outcome.exit_code == 0
+
+  var heard = Map<(Int, Text), Text>()
+  for row in outcome.stdout.lines()[1..] {
+    [line, _, name, value] = row.split(',').list() else panic("a row has four cells")
+    heard[((line.to_int() else panic("lines have numbers")) - 1, name)] = value
+  }
+
+  heard
+}
+
+// This judges by SPEC.md and the files alone, and never looks at the layout.
+test "from the readings to the ground, over two files, all arrives in time, together and unwrapped" (
+  count: TurnCount,
+  shapes: [Shape; 3],
+  first_frame: u16,
+  split: TurnCount,
+  wild: [Int; 5],
+) with scenarios {
+  asked = crowded_readings(count, shapes)
+  rows = List.filled_by(20, frame => List.filled_by(asked.size, i => {
+    reading = asked[i]
+    choices = [reading.low + frame, reading.high - frame, reading.high + 1, wild[frame % 5]]
+    choices[(frame / count + i) % choices.size]
+  }))
+
+  with_tool(() => {
+    lines = asked.map(r => "{r.name},{r.width},{r.interval},{r.low},{r.high},{r.group else ""}\n")
+    write_file("readings.csv", header + lines.join(""))
+    frame_bits = 3 + shapes.sum(shape => shape.width)
+    expect run_command("plan readings.csv --frame-bits {frame_bits} --out out").exit_code == 0
+
+    earlier = encode_rows(asked, rows[..split], first_frame)
+    heard = decode_hex(earlier + encode_rows(asked, rows[split..], first_frame + split))
+    for i, reading in asked {
+      var silence = 0
+      for frame, row in rows {
+        cell = heard.get((frame, reading.name))
+        silence = if cell is none { silence + 1 } else { 0 }
+        expect silence < reading.interval
+
+        is_in_range = reading.low <= row[i] <= reading.high
+        expect cell is none or cell == if is_in_range { "{row[i]}" } else { "out_of_range" }
+        for other in asked {
+          if reading.group is not none and other.group == reading.group {
+            expect heard.has((frame, other.name)) == (cell is not none)
+          }
+        }
+      }
+    }
+  })
+}
