@@ -49,6 +49,13 @@ test "a frame that's too small is refused, with a size that would do" with scena
   })
 }
 
+test "readings that fit no frame are refused, with no size" with scenarios {
+  with_tool(() => {
+    write_file("readings.csv", header + List.filled_by(65, i => "r{i},32,1,0,1,\n").join(""))
+    expect run_command(plan_command) == refusal("readings.csv: found no layout, even in 2048 bits")
+  })
+}
+
 test "mistakes in the readings or the command line are reported" with scenarios {
   with_tool(() => {
     write_file("readings.csv", header)
@@ -110,6 +117,15 @@ test "a slow reading isn't late from one file to the next, in a cycle of 3" with
       expect run_command("encode out/layout.json later.csv --first-frame {first_frame}")
         == CommandResult { stdout: "45\n86\n" }
     }
+  })
+}
+
+test "encode prints no frame if a cell is bad, even one that isn't due" with scenarios {
+  with_tool(() => {
+    expect run_command(plan_command).exit_code == 0
+    write_file("log.csv", "volts,x,y,heat\n5,0,1,13\n5,,1,14\n")
+    expect run_command("encode out/layout.json log.csv")
+      == refusal("log.csv: line 3: x isn't a whole number that fits 64 bits")
   })
 }
 

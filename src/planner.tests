@@ -69,6 +69,18 @@ test "a cycle needn't be a power of two, and can be as long as the old decoder a
   expect planned(List.filled_by(count, i => reading("r{i}", 32, count)), 40).cycle == count
 }
 
+test "no cycle is passed over for a longer one" {
+  count = each(1..=33)
+  expect planned(List.filled_by(count, i => reading("r{i}", 32, 256)), 40).cycle == count
+}
+
+test "the size that's named is the one that does, in a large frame too" {
+  count = each(5, 13, 37, 66)
+  wanted = List.filled_by(count, i => reading("r{i}", 31, 1))
+  expect bits_that_suffice(wanted, 8) == 31 * count
+  expect plan(wanted, 31 * count) is not none
+}
+
 test "some readings fit no frame" {
   expect bits_that_suffice(List.filled_by(65, i => reading("r{i}", 32, 1)), 64) is none
 }

@@ -24,6 +24,30 @@ test "spaces around a cell don't make another group" {
   ]
 }
 
+test "every row is read as it was written" (rows: List<(Width, Interval, i32, Bool)>) {
+  var text: Text = header, written = List<Reading>()
+  for i, (width, interval, low, has_group) in rows {
+    high = Int(low) + (1 << width) - 2
+    group: Name? = if has_group { "g{i % 2}" } else { none }
+    text.add("r{i},{width},{interval},{low},{high},{group else ""}\n")
+    written.push(Reading { name: "r{i}", width, interval, low, high, group })
+  }
+
+  expect parse(text) == written
+}
+
+test "a name has nothing that C or CSV would need escaped" {
+  for byte in u8(0)..=u8(255) {
+    is_plain = byte.is_letter() or byte.is_digit() or byte == '_'
+    expect (Name.of("a{Char(byte)}") is not none) == is_plain
+  }
+}
+
+test "only a group of one is lone" {
+  text = header + "a,2,1,0,1,x\nb,2,1,0,1,y\nc,2,1,0,1,x\nd,2,1,0,1,x\ne,2,1,0,1,\n"
+  expect lone_groups(parse(text)) == ["y"]
+}
+
 test "a range has to leave a code for the flag" {
   expect problem_in(header + "a,8,1,0,254,") == "none"
   range = each("0,255", "-9223372036854775808,9223372036854775807")

@@ -38,3 +38,12 @@ test "a cell that isn't a number is never guessed at" {
   cell = each("", "1.5", "x", "18446744073709551617")
   expect from_csv(a_and_b(), "a,b\n1,2\n1,{cell}\n") fails SampleError.not_a_number(3, "b")
 }
+
+test "a short or long row, or a repeated column, is refused" {
+  text = each("a,b\n1,2\n1\n", "a,b\n1,2,3\n", "a,b, a\n1,2,3\n")
+  expect from_csv(a_and_b(), text) fails csv.ParseError { .. }
+}
+
+test "a blank line isn't a row" {
+  expect from_csv(a_and_b(), "a,b\n1,2\n\n3,4\n") == [[1, 2], [3, 4]]
+}
