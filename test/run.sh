@@ -21,6 +21,15 @@ plan_and_try() {
 
 plan_and_try "$project/examples/readings.csv" 64 flight
 
+# A long run loses no row and no frame. The samples are whole cycles, so their frames repeat too.
+repeat() { awk '{ line[NR] = $0 } END { for (n = 0; n < 100000; n++) print line[n % NR + 1] }'; }
+{ head -n 1 flight/samples.csv; tail -n +2 flight/samples.csv | repeat; } > long.csv
+"$PROGRAM" encode flight/layout.json long.csv > long.hex
+repeat < flight/frames.hex | cmp - long.hex
+./station < long.hex > heard
+"$PROGRAM" decode flight/layout.json long.hex > decoded
+cmp heard decoded
+
 # The same readings always give the same files.
 "$PROGRAM" plan "$project/examples/readings.csv" --frame-bits 64 --out again > /dev/null
 diff -r flight again
