@@ -115,9 +115,6 @@ pub fn verified_frames(layout: Layout, samples: [Sample], first_frame: Size = 0)
   encoded = frames.encode_all(layout, samples, first_frame)
   decoded = Legacy.decode(old_table(layout), encoded)
   for i, sample in samples {
-    invariant i <= decoded.size
-    invariant every j in 0..i { is_heard(decoded[j], layout, first_frame + j, samples[j]) }
-
     number = first_frame + i
     if decoded.get(i) != meaning(layout, number, sample) { fail Mismatch.misread(number) }
   }

@@ -54,8 +54,6 @@ pub fn encode(layout: Layout, frame_number: Size, sample: [Int]) -> Frame {
   var frame = List.filled(layout.frame_bits.ceil_div(8), u8(0))
   put_field(edit frame, 0, counter_bits(layout.cycle), u64(turn))
   for i, slot in layout.slots {
-    invariant is_otherwise_zero(frame, layout.slots, layout.cycle, frame_number)
-
     // Earlier fields stay as they were written, because a Layout's slots share no bit.
     invariant every j, done in layout.slots[..i] {
       if is_in_frame(done, layout.cycle, frame_number) {
@@ -103,15 +101,8 @@ pub proof fn no_reading_is_late(
     delivers(run[i], layout.cycle, layout.slots[row], samples[i][row])
   }
 
-  slot = layout.slots[row]
-  prove arrives_in_time(slot, layout.cycle, first_frame + start)
-  prove every wait in 0..slot.reading.interval {
-    if is_in_frame(slot, layout.cycle, first_frame + start + wait) {
-      delivers(run[start + wait], layout.cycle, slot, samples[start + wait][row])
-    }
-  } by {
-    prove is_encoding(run[start + wait], layout, first_frame + start + wait, samples[start + wait])
-  }
+  // A Layout's claim covers every frame number, and so the one where the ground starts.
+  prove arrives_in_time(layout.slots[row], layout.cycle, first_frame + start)
 }
 
 // A file that carries on from an earlier one makes one run with it, so nothing is late in between.

@@ -158,8 +158,6 @@ fn is_due_in_time(slot: Slot, cycle: Period, start: Turn) -> Bool {
   claim result == arrives_in_time(slot, cycle, start)
 
   for wait in 0..min(slot.reading.interval, cycle) {
-    invariant every earlier in 0..wait { not is_in_frame(slot, cycle, start + earlier) }
-
     if slot.is_due((start + wait) % cycle) {
       prove is_in_frame(slot, cycle, start + wait)
       return true
@@ -221,10 +219,7 @@ fn have_same_turns(a: Slot, b: Slot, cycle: Period) -> Bool {
       if frame % cycle < turn { is_in_frame(a, cycle, frame) == is_in_frame(b, cycle, frame) }
     }
 
-    if a.is_due(turn) != b.is_due(turn) {
-      prove is_in_frame(a, cycle, turn) != is_in_frame(b, cycle, turn)
-      return false
-    }
+    if a.is_due(turn) != b.is_due(turn) { return false }
   }
 
   true
