@@ -8,7 +8,7 @@
 
 ## Rules that must always hold
 1. No two readings share a bit in the same frame, and none lies on the frame counter or past the frame's end.
-2. Every reading arrives within its allowed interval, including across the cycle's end.
+2. Every reading arrives within its allowed interval, including across the cycle's end, and from one file to the next if `--first-frame` carries on.
 3. Readings that must be sampled together travel in the same frames.
 4. An out-of-range value arrives as a flag, and never as some other value. A value in range arrives exactly.
 5. The old ground decoder reads every frame that we write as we meant it.
@@ -22,6 +22,8 @@
 - `plan` refuses an empty list of readings, or a repeated name. A group with one reading only gets a warning.
 - `--frame-bits` includes the counter. It needn't be a multiple of 8.
 - layout.json may be edited by hand. It's refused if it breaks a rule or has an unknown field.
-- In a file of samples, columns are found by name and others are ignored. Every reading needs a whole number that fits 64 bits in every row, even where it isn't due, or the whole file is refused.
+- In a file of samples, columns are found by name and others are ignored. Every reading needs a whole number that fits 64 bits in every row, even where it isn't due, or the whole file is refused. So is a file with two columns of one name. A blank line isn't a row, and gets no frame.
+- `--first-frame` goes up to 4,294,967,295.
+- `compare` passes on a file with no rows, and says that it compared 0 frames.
 - `decode` reports and skips a line that it can't read, and shows a code that no encoder sends as `damaged`. It prints the rest, and then exits with 1.
 - Frames have no checksum, which is left to the radio link. So a flipped bit can read as another valid value.

@@ -34,20 +34,33 @@ It assigns bits and turns, decodes sample frames with the old decoder, and does 
 The exit code is 1 if the work couldn't be done, and 2 for a wrong command line.
 
 ## How sure it is
-**Checked on every run.** Every layout, whether it's planned, read from a file or hand-made, has to pass one check before it's used. It's proved that in any layout which passes:
-- No two readings share a bit in the same frame, and none lies on the counter or past the frame's end.
+**Checked on every run.** Every layout, whether it's planned, read from a file or hand-made, has to pass one check before it's used. It's proved that a layout passes exactly if all of these hold:
+- Its counter fits the frame. No two readings share a bit in the same frame, and none lies on the counter or past the frame's end.
 - Every reading recurs within its interval, including across the cycle's end.
 - The readings of a group are in just the same frames.
+- No two readings have the same name.
 
-Also, the old decoder has to read back every frame before it's written or printed.
+The old C code is consulted on every run too. Nothing is proved of that code, but it's proved that these checks are made in full:
+- `plan` saves and `encode` prints no frame until the old decoder has read back all of them, with each value that's due either exact or flagged.
+- `compare` only reports agreement if the old encoder gave our bytes for every sample, and it reports their true number. `plan` saves nothing until `compare` has passed.
 
 **Proved.**
 - A value gets the out-of-range flag exactly when it's out of range. Any other is coded exactly, and no code is too wide for its field, so nothing wraps.
-- An encoded frame holds its turn, and the code of every reading that's due, all from that frame's own sample.
-- A planned layout has the frame size and all the readings that the planner was given, with their requirements unchanged.
+- An encoded frame holds its turn, and the code of every reading that's due, all from that frame's own sample. Its other bits are zero.
+- `encode` prints a line of hex for each row that it read, in order, and counts the frames on from `--first-frame`.
+- Wherever the ground starts to listen in such a run, each reading comes within its interval. That holds across two files too, if the second one's `--first-frame` carries on from the first. Giving the right number is up to you.
+- A planned layout has the frame size that was asked for, and all the readings that were read from the file, with their requirements unchanged.
+- `plan` hands on for saving just the layout, samples and frames that it checked, and no other command writes a file.
+- Every field of a layout goes into layout.json's writer, and comes from its reader, unchanged.
+- `decode` fails if it reported a problem.
+
+The proofs start from what the CSV and JSON readers return, and stop at the text that's handed over to be printed or saved. They don't say that a command succeeds, or that it never panics.
 
 **Only tested.**
-- That the planner finds a layout, and that the check accepts good ones. The search is bounded, and can miss a very tight fit. On four readings, its packing is compared with an exhaustive search.
-- The C code, and that the two encoders agree beyond the samples of a run.
-- That unused bits are zero.
-- Reading and writing the files, and that the folder appears whole or not at all.
+- That the planner finds a layout, takes the shortest cycle that it can, and names a frame size that works. The search is bounded, and can miss a very tight fit. On four readings, its packing is compared with an exhaustive search.
+- The C code and its glue, and that the two encoders agree beyond the samples of a run. They're compared on every value in range, in every turn, of each hand-made reading but uptime_s, which is sampled.
+- That the generated samples reach both ends of every range.
+- Reading the CSV files, the text of the saved files, and what `decode` prints. layout.c is linked into a plain C ground station, which has to print the same.
+- That the folder appears whole or not at all, and the exit codes.
+
+One test also takes generated readings through `plan`, `encode` and `decode`, and judges what arrives without looking at the layout.
