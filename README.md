@@ -42,7 +42,7 @@ The exit code is 1 if the work couldn't be done, and 2 for a wrong command line.
 
 The old C code is consulted on every run too. Nothing is proved of that code, but it's proved that these checks are made in full:
 - `plan` saves and `encode` prints no frame until the old decoder has read back all of them, with each value that's due either exact or flagged.
-- `compare` only reports agreement if the old encoder gave our bytes for every sample, and it reports their true number. `plan` saves nothing until `compare` has passed.
+- `compare` only reports agreement if the old encoder gave our bytes for every sample. `plan` saves nothing until `compare` has passed.
 
 **Proved.**
 - A value gets the out-of-range flag exactly when it's out of range. Any other is coded exactly, and no code is too wide for its field, so nothing wraps.
@@ -60,7 +60,7 @@ The proofs start from what the CSV and JSON readers return, and stop at the text
 - That the planner finds a layout, takes the shortest cycle that it can, and names a frame size that works. The search is bounded, and can miss a very tight fit. On four readings, its packing is compared with an exhaustive search.
 - The C code and its glue, and that the two encoders agree beyond the samples of a run. They're compared on every value in range, in every turn, of each hand-made reading but uptime_s, which is sampled.
 - That the generated samples reach both ends of every range.
-- Reading the CSV files, the text of the saved files, and what `decode` prints. layout.c is linked into a plain C ground station, which has to print the same.
+- Reading the CSV files, the text of the saved files and the reports, and what `decode` prints. layout.c is linked into a plain C ground station, which has to print the same.
 - That the folder appears whole or not at all, and the exit codes.
 
 One test also takes generated readings through `plan`, `encode` and `decode`, and judges what arrives without looking at the layout.
