@@ -64,6 +64,20 @@ test "a group comes as often as its most urgent reading" {
   expect planned(wanted, 10).slots.map(slot => slot.period) == [2, 4, 2, 4]
 }
 
+// Three readings share one byte, and three share the next two. With the counter, that's 27 bits.
+test "slow readings take the turns that a fast one leaves, beside readings of another rate" {
+  wanted = [
+    reading("current", 16, 2),
+    reading("temp_x", 8, 3),
+    reading("temp_y", 8, 3),
+    reading("temp_z", 8, 3),
+    reading("uptime", 16, 6),
+    reading("resets", 16, 6),
+  ]
+  expect plan(wanted, 32) is not none
+  expect bits_that_suffice(wanted, 8) == 27
+}
+
 test "a cycle needn't be a power of two, and can be as long as the old decoder allows" {
   count = each(3, 7, 256)
   expect planned(List.filled_by(count, i => reading("r{i}", 32, count)), 40).cycle == count
