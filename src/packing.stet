@@ -16,13 +16,12 @@ type Style = tight | level
 
 // Returns a place for each block, in frames that have `room` bits. It always gives the same answer.
 pub fn pack(blocks: [Block], cycle: Period, room: Size) -> List<Place>? {
-  periods = divisors(cycle)
-  longest = blocks.map(block => longest_period(periods, block.interval))
+  var packer = Packer.new(cycle, room)
+  longest = blocks.map(block => longest_period(packer.periods, block.interval))
   var bits_needed = 0
   for i, block in blocks { bits_needed += block.width * (cycle / longest[i]) }
   if bits_needed > room * cycle or blocks.any(block => block.width > room) { return none }
 
-  var packer = Packer { room, periods, tops: List.filled(cycle, 0), noise: none }
   for attempt in 0..=retry_budget / max(blocks.size, 1) {
     for style in Style.all {
       if packer.place_all(blocks, longest, style) is some(places) { return places }
@@ -53,6 +52,10 @@ type Packer {
   periods: List<Period>,
   tops: List<Size>,    // For each turn, where its last block ends.
   noise: random.Rng?,  // Only retries have it.
+}
+
+fn Packer.new(cycle: Period, room: Size) -> Packer {
+  Packer { room, periods: divisors(cycle), tops: List.filled(cycle, 0), noise: none }
 }
 
 // Returns a number below `count`, which is 0 except in a retry.

@@ -51,6 +51,35 @@ test "a few blocks are packed whenever an exhaustive search can do it" (
   }
 }
 
+// No search of bounded length finds every packing. But one try must not overlook any free bits.
+test "a try only gives up at a block for which the earlier ones left no place" (
+  sizes: [(Small, Small); 12],
+  half_cycle: Small,
+  spare: Small,
+  style: Style,
+) {
+  cycle = 2 * half_cycle
+  room = 6 + spare
+  var packer = Packer.new(cycle, room)
+
+  // They're in the order of a try, so one more at the end doesn't move the others.
+  offered = sizes
+    .map(((width, wish)) => Block { width, interval: longest_period(packer.periods, wish) })
+    .sorted_by(block => (block.interval, -block.width))
+
+  var placed = List<Block>(), places = List<Place>()
+  for block in offered {
+    blocks = placed + [block]
+    if packer.place_all(blocks, blocks.map(b => b.interval), style) is some(found) {
+      expect is_sound(blocks, found, cycle, room)
+      placed = blocks
+      places = found
+    } else {
+      expect not can_finish(blocks, places, cycle, room)
+    }
+  }
+}
+
 fn fits(sizes: [(Int, Int)], cycle: Period, room: Size) -> Bool {
   blocks = sizes.map(((width, interval)) => Block { width, interval })
   pack(blocks, cycle, room) is some(places) and is_sound(blocks, places, cycle, room)
@@ -75,4 +104,18 @@ test "having enough bits on average isn't enough" {
 test "periods with no common factor each get a band of their own" {
   sizes = [2, 3, 5].flat_map(interval => List.filled(4 * interval, (8, interval)))
   expect fits(sizes, 30, 3 * 4 * 8)
+}
+
+// One band is full of blocks of period `other`. Another has `taken` of its `fast` turns filled by
+// blocks of that period, and the rest by slow blocks. So every bit is used, and a packing exists.
+test "two full bands are packed, whatever their periods" {
+  fast = each(1..=7)
+  other = each(1..=7)
+  cycle = fast * other
+  for taken in 0..=fast {
+    sizes = List.filled(other, (16, other))
+      + List.filled(taken, (16, fast))
+      + List.filled((fast - taken) * other, (16, cycle))
+    expect fits(sizes, cycle, 32)
+  }
 }
