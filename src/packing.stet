@@ -47,15 +47,18 @@ fn longest_period(periods: [Period], interval: Interval) -> Period {
   periods.last_where(period => period <= interval) else panic("1 divides every cycle")
 }
 
+// A run of free bits, from `start` up to `end`.
+data Gap { start: Size, end: Size }
+
 type Packer {
   room: Size,
   periods: List<Period>,
-  tops: List<Size>,    // For each turn, where its last block ends.
-  noise: random.Rng?,  // Only retries have it.
+  gaps: List<List<Gap>>,  // For each turn, all of its free bits, from the lowest.
+  noise: random.Rng?,     // Only retries have it.
 }
 
 fn Packer.new(cycle: Period, room: Size) -> Packer {
-  Packer { room, periods: divisors(cycle), tops: List.filled(cycle, 0), noise: none }
+  Packer { room, periods: divisors(cycle), gaps: List.filled(cycle, []), noise: none }
 }
 
 // Returns a number below `count`, which is 0 except in a retry.
@@ -68,21 +71,29 @@ fn Packer.roll(edit self, count: Int) -> Int {
 fn Packer.place_all(edit self, blocks: [Block], longest: [Period], style: Style) -> List<Place>? {
   var order = List.filled_by(blocks.size, i => (longest[i], -blocks[i].width * (8 + @roll(8)), i))
   order.sort()
-  for edit top in @tops { top = 0 }
+  for edit gaps in @gaps { gaps = [Gap { start: 0, end: @room }] }
 
   var places = List.filled(blocks.size, Place { offset: 0, period: 1, phase: 0 })
   for (_, _, i) in order {
     // A retry puts about one block anywhere that it fits, to get away from the greedy choices.
     is_gamble = @roll(blocks.size + 1) == 1
     place = try @choose(blocks[i], style, is_gamble)
-    for turn in place.phase..@tops.size by place.period {
-      @tops[turn] = place.offset + blocks[i].width
+    for turn in place.phase..@gaps.size by place.period {
+      occupy(edit @gaps[turn], place.offset, place.offset + blocks[i].width)
     }
 
     places[i] = place
   }
 
   places
+}
+
+// Takes these bits out of the gap that has them.
+fn occupy(edit gaps: List<Gap>, start: Size, end: Size) {
+  at = gaps.find_where(gap => end <= gap.end) else panic("a block only goes in a gap")
+  gap = gaps.remove(at)
+  if end < gap.end { gaps.insert(at, Gap { start: end, end: gap.end }) }
+  if gap.start < start { gaps.insert(at, Gap { start: gap.start, end: start }) }
 }
 
 fn Packer.choose(edit self, block: Block, style: Style, is_gamble: Bool) -> Place? {
@@ -95,7 +106,7 @@ fn Packer.choose(edit self, block: Block, style: Style, is_gamble: Bool) -> Plac
   }
 }
 
-// `cost` counts the block's own bits in a cycle, and the unused ones that it shuts in below it.
+// `cost` counts the block's own bits in a cycle, and the ones that it leaves free just below it.
 data Option { place: Place, cost: Int }
 
 fn Packer.options(self, block: Block) -> List<Option> {
@@ -103,20 +114,27 @@ fn Packer.options(self, block: Block) -> List<Option> {
   for period in @periods {
     if period > block.interval { break }
     for phase in 0..period {
-      var offset = 0, used = 0
-      for turn in phase..@tops.size by period {
-        offset = max(offset, @tops[turn])
-        used += @tops[turn]
-      }
-
-      end = offset + block.width
-      if end > @room { continue }
-      options.push(Option {
-        place: Place { offset, period, phase },
-        cost: end * (@tops.size / period) - used,
-      })
+      if @lowest_option(block.width, period, phase) is some(option) { options.push(option) }
     }
   }
 
   options
+}
+
+// Finds the lowest bits that are free in all of these turns. They may lie below other blocks.
+fn Packer.lowest_option(self, width: Size, period: Period, phase: Turn) -> Option? {
+  var offset: Size = 0
+  loop {
+    tried = offset
+    var cost = 0
+    for turn in phase..@gaps.size by period {
+      gap = try @gaps[turn].first_where(gap => max(gap.start, offset) + width <= gap.end)
+      offset = max(gap.start, offset)
+      cost += offset + width - gap.start
+    }
+
+    if offset == tried {
+      return Option { place: Place { offset, period, phase }, cost }
+    }
+  }
 }
