@@ -1,6 +1,11 @@
 # Notes
 
 ## Open questions
+- **Should layout.json be editable by hand?** Here it is, but no command writes layout.c again, and `encode` doesn't look at that file. So the ground station can be left with another table. Raise battery_mv's `low` from 5000 to 5500 in the example's layout.json, and 7400 is read as 6900, with no error. We could add a command that writes layout.c, or refuse a layout.json that differs from the layout.c beside it.
+- **Should a frame say which layout it has, or carry a checksum?** Here it does neither, so a frame from another layout, or with a flipped bit, can read as valid values. Either would cost bits, and a change to the old decoder.
+- **Should `compare` refuse a file that doesn't cover the cycle?** Here it passes on fewer than 8 rows, or none, and says how many frames it compared. A script that only reads the exit code could take that for a full comparison.
+- **Should a blank line among the samples be refused?** Here it's skipped. With only one reading, a missing value looks just like that, so the later rows go out a frame early. With more readings, a missing value is refused.
+- **Does `plan` have to find the smallest frame?** Here its search is bounded, so it ends in seconds, but can miss a layout that would nearly fill the frame. A complete search could take far longer.
 - **How is an out-of-range value flagged?** SPEC.md doesn't say. Here a field of all ones is the flag, so it costs no extra bit unless a range fills its width. An on/off reading therefore takes 2 bits, and 0 to 4095 takes 13. The flag doesn't say which end of the range was passed.
 - **In what unit is a rate given?** Here it's an interval in frames: 4 means at least once in any 4 frames in a row.
 - **May a reading move about, or come at uneven gaps?** Here it may not: the old table gives it one position, one period and one phase. A few sets of readings would fit a smaller frame if it could.
@@ -16,12 +21,12 @@
 
 ## Other rules
 - `plan` takes the shortest cycle that it can fit, so a reading may come more often than was asked. A group comes as often as its most urgent reading needs.
-- The same readings and frame size always give the same layout.
+- The same readings and frame size always give the same layout from one version of `beacon`. Another version may choose differently, so keep the saved folder.
 - If `plan` finds no layout, it writes nothing, and names a frame size that would do if it finds one.
 - `plan` only writes to a folder that's new or empty, since an old one may hold the layout that's in orbit.
 - `plan` refuses an empty list of readings, or a repeated name. A group with one reading only gets a warning.
 - `--frame-bits` includes the counter. It needn't be a multiple of 8.
-- layout.json may be edited by hand. It's refused if it breaks a rule or has an unknown field.
+- layout.json may be edited by hand. It's refused if it breaks a rule or has an unknown field. layout.c doesn't follow such an edit.
 - In a file of samples, columns are found by name and others are ignored. Every reading needs a whole number that fits 64 bits in every row, even where it isn't due, or the whole file is refused. So is a file with two columns of one name. A blank line isn't a row, and gets no frame.
 - `--first-frame` goes up to 4,294,967,295.
 - `compare` passes on a file with no rows, and says that it compared 0 frames.

@@ -27,7 +27,7 @@ It assigns bits and turns, decodes sample frames with the old decoder, and does 
 
 **encode** takes a CSV file with a column for each reading, and prints a frame in hex for each row. To carry on after an earlier file of 100 rows, add `--first-frame 100`. Otherwise the cycle starts again, and a slow reading may be late.
 
-**decode** prints what the old decoder reads in such frames.
+**decode** prints what the old decoder reads in such frames. A frame doesn't say which layout it was written with, so with any other layout it can show wrong values and no error.
 
 **compare** checks that the new and the old encoder give the same bytes on the old hand-made layout (legacy/hand_table.c). It uses generated samples, or a CSV file that you name.
 
@@ -40,7 +40,7 @@ The exit code is 1 if the work couldn't be done, and 2 for a wrong command line.
 - The readings of a group are in just the same frames.
 - No two readings have the same name.
 
-The old C code is consulted on every run too. Nothing is proved of that code, but it's proved that these checks are made in full:
+The old C code is consulted on every run too, with a table that's made from the layout in use, and not with a saved layout.c. Nothing is proved of that code, but it's proved that these checks are made in full:
 - `plan` saves and `encode` prints no frame until the old decoder has read back all of them, with each value that's due either exact or flagged.
 - `compare` only reports agreement if the old encoder gave our bytes for every sample. `plan` saves nothing until `compare` has passed.
 
@@ -48,7 +48,7 @@ The old C code is consulted on every run too. Nothing is proved of that code, bu
 - A value gets the out-of-range flag exactly when it's out of range. Any other is coded exactly, and no code is too wide for its field, so nothing wraps.
 - An encoded frame holds its turn, and the code of every reading that's due, all from that frame's own sample. Its other bits are zero.
 - `encode` prints a line of hex for each row that it read, in order, and counts the frames on from `--first-frame`.
-- Wherever the ground starts to listen in such a run, each reading comes within its interval. That holds across two files too, if the second one's `--first-frame` carries on from the first. Giving the right number is up to you.
+- Wherever the ground starts to listen in such a run, each reading comes within its interval, if the radio loses no frame. That holds across two files too, if the second one's `--first-frame` carries on from the first. Giving the right number is up to you.
 - A planned layout has the frame size that was asked for, and all the readings that were read from the file, with their requirements unchanged.
 - `plan` hands on for saving just the layout, samples and frames that it checked, and no other command writes a file.
 - Every field of a layout goes into layout.json's writer, and comes from its reader, unchanged.
@@ -57,7 +57,7 @@ The old C code is consulted on every run too. Nothing is proved of that code, bu
 The proofs start from what the CSV and JSON readers return, and stop at the text that's handed over to be printed or saved. They don't say that a command succeeds, or that it never panics.
 
 **Only tested.**
-- That the planner finds a layout, takes the shortest cycle that it can, and names a frame size that works. The search is bounded, and can miss a very tight fit. On four readings, its packing is compared with an exhaustive search.
+- That the planner finds a layout, takes the shortest cycle that it can, and names a frame size that works. The search is bounded, so it can miss a layout that would nearly fill the frame, and the size that it names may not be the smallest. On four readings, its packing is compared with an exhaustive search. On twelve, a try may only give up at a reading that has no free place left. It also has to fill frames that are made of two bands, at any two rates up to 7.
 - The C code and its glue, and that the two encoders agree beyond the samples of a run. They're compared on every value in range, in every turn, of each hand-made reading but uptime_s, which is sampled.
 - That the generated samples reach both ends of every range.
 - Reading the CSV files, the text of the saved files and the reports, and what `decode` prints. layout.c is linked into a plain C ground station, which has to print the same.
