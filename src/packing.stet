@@ -71,7 +71,10 @@ fn Packer.roll(edit self, count: Int) -> Int {
 fn Packer.place_all(edit self, blocks: [Block], longest: [Period], style: Style) -> List<Place>? {
   var order = List.filled_by(blocks.size, i => (longest[i], -blocks[i].width * (8 + @roll(8)), i))
   order.sort()
-  for edit gaps in @gaps { gaps = [Gap { start: 0, end: @room }] }
+  for edit gaps in @gaps {
+    gaps.clear()
+    gaps.push(Gap { start: 0, end: @room })
+  }
 
   var places = List.filled(blocks.size, Place { offset: 0, period: 1, phase: 0 })
   for (_, _, i) in order {
@@ -125,15 +128,17 @@ fn Packer.options(self, block: Block) -> List<Option> {
 fn Packer.lowest_option(self, width: Size, period: Period, phase: Turn) -> Option? {
   var offset: Size = 0
   loop {
-    tried = offset
-    var cost = 0
+    var cost = 0, is_settled = true
     for turn in phase..@gaps.size by period {
       gap = try @gaps[turn].first_where(gap => max(gap.start, offset) + width <= gap.end)
+
+      // If it has to move up, the turns before this one need another look.
+      if gap.start > offset and turn > phase { is_settled = false }
       offset = max(gap.start, offset)
       cost += offset + width - gap.start
     }
 
-    if offset == tried {
+    if is_settled {
       return Option { place: Place { offset, period, phase }, cost }
     }
   }
