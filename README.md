@@ -8,6 +8,7 @@ It needs a C compiler to build. Keep the folder beacon.foreign beside the progra
     tmp/beacon plan examples/readings.csv --frame-bits 64 --out tmp/flight
     tmp/beacon encode tmp/flight/layout.json tmp/flight/samples.csv
     tmp/beacon decode tmp/flight/layout.json tmp/flight/frames.hex
+    tmp/beacon table tmp/flight/layout.json
     tmp/beacon compare
 
 **plan** reads a CSV file with a row for each reading:
@@ -28,6 +29,8 @@ It assigns bits and turns, decodes sample frames with the old decoder, and does 
 **encode** takes a CSV file with a column for each reading, and prints a frame in hex for each row. To carry on after an earlier file of 100 rows, add `--first-frame 100`. Otherwise the cycle starts again, and a slow reading may be late.
 
 **decode** prints what the old decoder reads in such frames. A frame doesn't say which layout it was written with, so with any other layout it can show wrong values and no error.
+
+**table** prints a layout's ground table, in the text that `plan` saves as layout.c. After editing f/layout.json by hand, run `beacon table f/layout.json > f/layout.c`, and rebuild the ground station.
 
 **compare** checks that the new and the old encoder give the same bytes on the old hand-made layout (legacy/hand_table.c). It uses generated samples, or a CSV file that you name.
 

@@ -18,6 +18,7 @@ type Command =
   | plan(readings: cli.File, Plan)  // assign bits and turns, and write the layout and sample frames
   | encode(layout: cli.File, samples: cli.File, Encode)  // print a frame for each row of samples
   | decode(layout: cli.File, frames: cli.File)  // print what the old decoder reads in frames
+  | table(layout: cli.File)  // print a layout's table for the ground station
   | compare(samples: cli.File?)  // compare bytes with the old encoder, on its hand-made layout
 
 data Plan {
@@ -53,6 +54,7 @@ spec fn is_output_of(command: Command, text: [u8]) -> Bool {
         and io.read(log_file.path(), _) returned log
         and report.csv == text
     }
+    :table(layout) => ground_table(layout) returned text
     :compare(values) => compare(values) returned text
   }
 }
@@ -195,6 +197,16 @@ fn decode(layout_file: cli.File, log_file: cli.File) {
   }
 }
 
+fn ground_table(layout_file: cli.File) -> Text {
+  claim if succeeds {
+    any layout_text.from_json returned layout {
+      has_layout(layout_file, layout) and result == layout_text.to_c(layout)
+    }
+  }
+
+  layout_text.to_c(load(layout_file, layout_text.from_json))
+}
+
 fn compare(samples_file: cli.File?) -> Text {
   claim if succeeds {
     any cross_check.compare_encoders(values) returned _ {
@@ -232,6 +244,7 @@ fn run(command: Command) {
     :plan(file, options) => io.write_stdout(plan(file, options))
     :encode(layout, values, options) => io.write_stdout(encode(layout, values, options))
     :decode(layout, log) => decode(layout, log)
+    :table(layout) => io.write_stdout(ground_table(layout))
     :compare(values) => io.write_stdout(compare(values))
   }
 }

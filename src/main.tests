@@ -138,6 +138,60 @@ test "encode refuses a layout that was edited to break a rule" with scenarios {
   })
 }
 
+fn battery_layout(low: Int) -> Text {
+  """
+    \{"frame_bits": 16, "cycle": 1, "slots": [\{
+      "reading": \{"name": "battery_mv", "width": 12, "interval": 1, "low": {low}, "high": 8600},
+      "offset": 0, "period": 1, "phase": 0
+    }]}
+    """
+}
+
+// Folders that are already saved have this very text.
+fn battery_table(low: Int) -> Text {
+  """
+    /* Written by `beacon plan`, together with layout.json. Don't edit it. */
+    #include "beacon.h"
+
+    static const struct beacon_row rows[] = \{
+      /* name, offset, width, period, phase, low, high */
+      \{"battery_mv", 0, 12, 1, 0, {low}, 8600},
+    };
+
+    const struct beacon_table beacon_planned_table = \{
+      16, 1, 1, rows,
+    };
+
+    """
+}
+
+test "table prints what plan saved" with scenarios {
+  with_tool(() => {
+    expect run_command(plan_command).exit_code == 0
+    expect run_command("table out/layout.json") == CommandResult { stdout: saved("layout.c") }
+  })
+}
+
+test "table follows an edited layout, and leaves the saved table alone" with scenarios {
+  old_table = each(battery_table(5000), "")
+  with_tool(() => {
+    write_file("out/layout.json", battery_layout(5500))
+    write_file("out/layout.c", old_table)
+    expect run_command("table out/layout.json") == CommandResult { stdout: battery_table(5500) }
+    expect saved("layout.c") == old_table
+  })
+}
+
+test "table refuses a layout that breaks a rule" with scenarios {
+  with_tool(() => {
+    write_file("edited.json", battery_layout(5000).replace(`"period": 1`, `"period": 1, "x": 0`))
+    expect run_command("table edited.json") == run_command("encode edited.json log.csv")
+    write_file("edited.json", battery_layout(5000).replace(`"offset": 0`, `"offset": 5`))
+    expect run_command("table edited.json")
+      == refusal("edited.json: battery_mv lies on the counter or past the frame's end")
+  })
+}
+
 test "compare takes the students' own samples" with scenarios {
   layout = cross_check.hand_layout()
   with_tool(() => {
