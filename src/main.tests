@@ -192,6 +192,28 @@ test "table refuses a layout that breaks a rule" with scenarios {
   })
 }
 
+fn stale_table(path: Str) -> CommandResult {
+  advice = "Write it again by `beacon table`, and rebuild the ground station"
+  refusal("{path}: it doesn't match the layout. {advice}")
+}
+
+type LayoutUse = encode | decode
+
+// Sends or receives 7400, if the layout is `battery_layout(5500)`.
+fn use_layout(command: LayoutUse, path: Str) -> CommandResult {
+  write_file("input", if command is :encode { "battery_mv\n7400\n" } else { "76c0\n" })
+  run_command("{command.name} {path} input")
+}
+
+test "an edited layout is refused while the ground's table would read 7400 as 6900" with scenarios {
+  command = each(LayoutUse.all)
+  with_tool(() => {
+    write_file("out/layout.json", battery_layout(5500))
+    write_file("out/layout.c", battery_table(5000))
+    expect use_layout(command, "out/layout.json") == stale_table("out/layout.c")
+  })
+}
+
 test "compare takes the students' own samples" with scenarios {
   layout = cross_check.hand_layout()
   with_tool(() => {
