@@ -41,6 +41,19 @@ claim before io.write_stdout(text) {
   any cli.read<Command>(_, _, _, _, _) returned command { is_output_of(command, text) }
 }
 
+// Nothing is printed from a layout that differs from its saved table, except a new table.
+claim before io.write_stdout(_) {
+  any cli.read<Command>(_, _, _, _, _) returned command {
+    match command {
+      :encode(file, _, _) | :decode(file, _) => every layout_text.from_json returned layout {
+        agrees_with_saved_table(file, layout)
+      }
+      :plan(_, _) | :compare(_) => layout_text.from_json never called
+      :table(_) => true
+    }
+  }
+}
+
 // Only `plan` writes files.
 claim never uses files except [files.read, save_new_folder]
 claim never uses save_new_folder except [plan]
@@ -158,6 +171,26 @@ spec fn was_read(file: cli.File, text: Str) -> Bool {
 
 spec fn has_layout(file: cli.File, layout: Layout) -> Bool {
   any layout_text.from_json(text) returned parsed { was_read(file, text) and parsed == layout }
+}
+
+// The same path, with .c in place of the final .json. `with_extension` would get that wrong for a
+// file that's named just .json.
+fn saved_table_path(layout_file: cli.File) -> Path? {
+  if not layout_file.text().ends_with(".json") { return none }
+
+  parts = layout_file.setting().split_settings(".json")
+  var stem = parts[0]
+  for part in parts[1..parts.size - 1] { stem = "{stem}.json{part}" }
+  "{stem}.c"
+}
+
+// The layout's file has no saved table, or the one that it has was read, and is this layout's.
+spec fn agrees_with_saved_table(file: cli.File, layout: Layout) -> Bool {
+  if saved_table_path(file) is some(path) {
+    io.stat_no_follow(path) returned none or any io.read(from, _) returned saved {
+      from == path and saved.replace("\r\n", "\n") == layout_text.to_c(layout)
+    }
+  }
 }
 
 spec fn has_samples(file: cli.File, layout: Layout, values: [Sample]) -> Bool {

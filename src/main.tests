@@ -214,6 +214,54 @@ test "an edited layout is refused while the ground's table would read 7400 as 69
   })
 }
 
+type HandEdit = frame_bits | cycle | name | width | low | high | offset | period | phase | order
+type Step = Int where 1 <= it <= 3
+
+// A layout with room to stay valid after any one edit.
+fn roomy_layout(hand_edit: HandEdit?, step: Step) -> Layout {
+  reading = Reading { name: "a", width: 8, interval: 99, low: 0, high: 9 }
+  var slot = layouts.Slot { reading, offset: 4, period: 4, phase: 0 }
+  other = layouts.Slot { ..slot, reading: Reading { ..reading, name: "b" }, offset: 16 }
+  var frame_bits = 24, cycle = 8
+  match hand_edit {
+    none => {}
+    some(:frame_bits) => frame_bits += step
+    some(:cycle) => cycle += step
+    some(:name) => slot.reading.name = "a{step}"
+    some(:width) => slot.reading.width += step
+    some(:low) => slot.reading.low += step
+    some(:high) => slot.reading.high += step
+    some(:offset) => slot.offset += step
+    some(:period) => slot.period += step
+    some(:phase) => slot.phase += step
+    some(:order) => return Layout.checked(frame_bits, cycle, [other, slot])
+  }
+
+  Layout.checked(frame_bits, cycle, [slot, other])
+}
+
+test "any edit that the ground has to know of is refused, until the table is written again" (
+  step: Step,
+) with scenarios {
+  edited = roomy_layout(each(HandEdit.all), step)
+  values = samples.generate(edited)
+  hex = frames.to_hex(frames.encode_all(edited, values))
+  with_tool(() => {
+    write_file("log.csv", samples.to_csv(edited, values))
+    write_file("pass.hex", hex)
+    write_file("f.json", layout_text.to_json(roomy_layout(none, step)))
+    write_file("f.c", run_command("table f.json").stdout)
+
+    write_file("f.json", layout_text.to_json(edited))
+    expect run_command("encode f.json log.csv") == stale_table("f.c")
+    expect run_command("decode f.json pass.hex") == stale_table("f.c")
+
+    write_file("f.c", run_command("table f.json").stdout)
+    expect run_command("encode f.json log.csv") == CommandResult { stdout: hex }
+    expect run_command("decode f.json pass.hex").exit_code == 0
+  })
+}
+
 test "compare takes the students' own samples" with scenarios {
   layout = cross_check.hand_layout()
   with_tool(() => {
