@@ -1,7 +1,6 @@
 # Notes
 
 ## Open questions
-- **Should layout.json be editable by hand?** Here it is, but no command writes layout.c again, and `encode` doesn't look at that file. So the ground station can be left with another table. Raise battery_mv's `low` from 5000 to 5500 in the example's layout.json, and 7400 is read as 6900, with no error. We could add a command that writes layout.c, or refuse a layout.json that differs from the layout.c beside it.
 - **Should a frame say which layout it has, or carry a checksum?** Here it does neither, so a frame from another layout, or with a flipped bit, can read as valid values. Either would cost bits, and a change to the old decoder.
 - **Should `compare` refuse a file that doesn't cover the cycle?** Here it passes on fewer than 8 rows, or none, and says how many frames it compared. A script that only reads the exit code could take that for a full comparison.
 - **Should a blank line among the samples be refused?** Here it's skipped. With only one reading, a missing value looks just like that, so the later rows go out a frame early. With more readings, a missing value is refused.
@@ -18,6 +17,8 @@
 4. An out-of-range value arrives as a flag, and never as some other value. A value in range arrives exactly.
 5. The old ground decoder reads every frame that we write as we meant it.
 6. On the old hand-made layout, our frames are the old encoder's, byte for byte.
+7. `encode` and `decode` never print anything from a layout that differs from its saved table.
+8. A folder that any version of `plan` wrote is accepted as it stands. So is any valid layout whose saved table came from `table`. The table's text therefore can't change, even in a comment.
 
 ## Other rules
 - `plan` takes the shortest cycle that it can fit, so a reading may come more often than was asked. A group comes as often as its most urgent reading needs.
@@ -26,7 +27,9 @@
 - `plan` only writes to a folder that's new or empty, since an old one may hold the layout that's in orbit.
 - `plan` refuses an empty list of readings, or a repeated name. A group with one reading only gets a warning.
 - `--frame-bits` includes the counter. It needn't be a multiple of 8.
-- layout.json may be edited by hand. It's refused if it breaks a rule or has an unknown field. layout.c doesn't follow such an edit.
+- layout.json may be edited by hand. It's refused if it breaks a rule or has an unknown field. An edit to an interval or a group needs no new table, since the table holds neither.
+- A fault in the layout is reported first, then one in its saved table, and then one in the samples or frames.
+- The saved table is looked for beside the layout's path as it was typed, even if that's a link, and `.json` has to be in lower case. A table that's a link to nowhere is refused, as one that can't be read.
 - In a file of samples, columns are found by name and others are ignored. Every reading needs a whole number that fits 64 bits in every row, even where it isn't due, or the whole file is refused. So is a file with two columns of one name. A blank line isn't a row, and gets no frame.
 - `--first-frame` goes up to 4,294,967,295.
 - `compare` passes on a file with no rows, and says that it compared 0 frames.

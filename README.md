@@ -32,6 +32,10 @@ It assigns bits and turns, decodes sample frames with the old decoder, and does 
 
 **table** prints a layout's ground table, in the text that `plan` saves as layout.c. After editing f/layout.json by hand, run `beacon table f/layout.json > f/layout.c`, and rebuild the ground station.
 
+A layout's *saved table* is the file at the same path, with `.c` in place of the final `.json`. `encode` and `decode` print nothing and fail if it can't be read, or if its text isn't what `table` would print, with CRLF counted as LF. That check has two limits:
+- If there's no such file, or the layout's name doesn't end in `.json`, they go on without it.
+- `beacon` can't know which table a station was built with. Rebuilding it is up to you.
+
 **compare** checks that the new and the old encoder give the same bytes on the old hand-made layout (legacy/hand_table.c). It uses generated samples, or a CSV file that you name.
 
 The exit code is 1 if the work couldn't be done, and 2 for a wrong command line.
@@ -54,6 +58,9 @@ The old C code is consulted on every run too, with a table that's made from the 
 - Wherever the ground starts to listen in such a run, each reading comes within its interval, if the radio loses no frame. That holds across two files too, if the second one's `--first-frame` carries on from the first. Giving the right number is up to you.
 - A planned layout has the frame size that was asked for, and all the readings that were read from the file, with their requirements unchanged.
 - `plan` hands on for saving just the layout, samples and frames that it checked, and no other command writes a file.
+- `encode` and `decode` print nothing from a layout that has a saved table, unless they've read that table and it's what `table` would print. Working out the table's path is only tested.
+- `table` prints the same text for a layout as `plan` hands on for layout.c.
+- No file is read but those on the command line and, for `encode` and `decode` alone, the saved table.
 - Every field of a layout goes into layout.json's writer, and comes from its reader, unchanged.
 - `decode` fails if it reported a problem.
 
@@ -62,6 +69,7 @@ The proofs start from what the CSV and JSON readers return, and stop at the text
 **Only tested.**
 - That the planner finds a layout, takes the shortest cycle that it can, and names a frame size that works. The search is bounded, so it can miss a layout that would nearly fill the frame, and the size that it names may not be the smallest. On four readings, its packing is compared with an exhaustive search. On twelve, a try may only give up at a reading that has no free place left. It also has to fill frames that are made of two bands, at any two rates up to 7.
 - The C code and its glue, and that the two encoders agree beyond the samples of a run. They're compared on every value in range, in every turn, of each hand-made reading but uptime_s, which is sampled.
+- That a matching saved table is accepted, and that the table's text changes with every edit that the ground has to know of.
 - That the generated samples reach both ends of every range.
 - Reading the CSV files, the text of the saved files and the reports, and what `decode` prints. layout.c is linked into a plain C ground station, which has to print the same.
 - That the folder appears whole or not at all, and the exit codes.

@@ -2,7 +2,9 @@ stet 55 sha384:26ddffcae810c9e652173bd82c143449b901fbec22662ef3d37be99e9c436ea6b
 
 // All that this program may access. If its code needs more, stet check says what to add.
 limits src/main.stet
-  may read args
+  // A layout's saved table lies beside an argument, where no narrower line reaches. The claims in
+  // src/main.stet say which files are read.
+  may read anything
   may edit $--out
   only src/main may use files
 

@@ -55,8 +55,24 @@ claim before io.write_stdout(_) {
 }
 
 // Only `plan` writes files.
-claim never uses files except [files.read, save_new_folder]
+claim never uses files except [io.read, io.read_text, io.stat_no_follow, save_new_folder]
 claim never uses save_new_folder except [plan]
+
+// A command reads only its own inputs, which the limits in package.stet can't say.
+claim before io.read(path, _) { is_input(path) }
+claim before io.read_text(path, _) { is_input(path) }
+claim before io.stat_no_follow(path) { is_input(path) }
+
+spec fn is_input(path: Path) -> Bool {
+  any cli.read<Command>(_, _, _, _, _) returned command {
+    match command {
+      :plan(file, _) | :table(file) | :compare(some(file)) => path == file.path()
+      :compare(none) => false
+      :encode(layout, file, _) | :decode(layout, file) =>
+        path == layout.path() or path == file.path() or saved_table_path(layout) returned some(path)
+    }
+  }
+}
 
 spec fn is_output_of(command: Command, text: [u8]) -> Bool {
   match command {
@@ -181,7 +197,8 @@ fn saved_table_path(layout_file: cli.File) -> Path? {
   parts = layout_file.setting().split_settings(".json")
   var stem = parts[0]
   for part in parts[1..parts.size - 1] { stem = "{stem}.json{part}" }
-  "{stem}.c"
+  name: system.Setting = "{stem}.c"  // A Path can't be made from an empty stem.
+  "{name}"
 }
 
 // The layout's file has no saved table, or the one that it has was read, and is this layout's.
@@ -190,6 +207,24 @@ spec fn agrees_with_saved_table(file: cli.File, layout: Layout) -> Bool {
     io.stat_no_follow(path) returned none or any io.read(from, _) returned saved {
       from == path and saved.replace("\r\n", "\n") == layout_text.to_c(layout)
     }
+  }
+}
+
+fn check_saved_table(layout_file: cli.File, layout: Layout) {
+  claim if succeeds { agrees_with_saved_table(layout_file, layout) }
+
+  path = saved_table_path(layout_file) else return
+  saved = {
+    // A link that leads nowhere is a table that can't be read, and not a missing one.
+    if io.stat_no_follow(path) is none { return }
+    io.read(path)
+  } catch e {
+    fail Failure { message: "{e.unquoted()}" }
+  }
+
+  if saved.replace("\r\n", "\n") != layout_text.to_c(layout) {
+    advice = "Write it again by `beacon table`, and rebuild the ground station"
+    fail Failure { message: "{path}: it doesn't match the layout. {advice}" }
   }
 }
 
@@ -210,6 +245,7 @@ fn encode(layout_file: cli.File, samples_file: cli.File, options: Encode) -> Tex
   }
 
   layout = load(layout_file, layout_text.from_json)
+  check_saved_table(layout_file, layout)
   values = load(samples_file, text => samples.from_csv(layout, text))
   frames.to_hex(cross_check.verified_frames(layout, values, options.first_frame))
 }
@@ -220,6 +256,7 @@ fn decode(layout_file: cli.File, log_file: cli.File) {
   }
 
   layout = load(layout_file, layout_text.from_json)
+  check_saved_table(layout_file, layout)
   log = io.read(log_file.path()) catch e { fail Failure { message: "{e.unquoted()}" } }
   report = ground.decode_log(layout, log)
   io.write_stdout(report.csv)

@@ -262,6 +262,88 @@ test "any edit that the ground has to know of is refused, until the table is wri
   })
 }
 
+test "a saved table may end any of its lines in CRLF" (has_cr: [Bool; 11]) with scenarios {
+  var text = ""
+  for i, line in battery_table(5500).lines() {
+    text.add(line + if has_cr[i] { "\r\n" } else { "\n" })
+  }
+
+  with_tool(() => {
+    write_file("f.json", battery_layout(5500))
+    write_file("f.c", text)
+    expect use_layout(:encode, "f.json") == CommandResult { stdout: "76c0\n" }
+    expect use_layout(:decode, "f.json")
+      == CommandResult { stdout: "line,turn,reading,value\n1,0,battery_mv,7400\n" }
+  })
+}
+
+test "a saved table that differs in any other way is refused" with scenarios {
+  command = each(LayoutUse.all)
+  good = battery_table(5500)
+  texts: List<List<u8>> = [
+    [],
+    good.trim_end().bytes,
+    concat([good, "\n"]),
+    concat([good, [0xff]]),
+    concat(["\u{feff}", good]),
+    good.bytes.replace("\n", "\r"),
+    good.bytes.replace("\n", "\r\r\n"),
+    good.bytes.replace("Don't edit", "Edit"),
+  ]
+
+  with_tool(() => {
+    write_file("f.json", battery_layout(5500))
+    for text in texts {
+      write_file("f.c", text)
+      expect use_layout(command, "f.json") == stale_table("f.c")
+    }
+  })
+}
+
+test "a saved table that can't be read is refused, but doesn't stop table" with scenarios {
+  command = each(LayoutUse.all)
+  with_tool(() => {
+    write_file("folder.c/x", "")
+    write_file("locked.c", battery_table(5500))
+    scenarios.main_host().edit_disk(disk => { disk.denied = ["locked.c"] })
+    for (name, reason) in [("folder", "it's a folder"), ("locked", "access is denied")] {
+      write_file("{name}.json", battery_layout(5500))
+      expect use_layout(command, "{name}.json") == refusal("{name}.c: {reason}")
+      expect run_command("table {name}.json") == CommandResult { stdout: battery_table(5500) }
+    }
+  })
+}
+
+test "a fault in the layout is reported before its saved table" with scenarios {
+  command = each(LayoutUse.all)
+  with_tool(() => {
+    write_file("f.json", battery_layout(5500).replace(`"offset": 0`, `"offset": 5`))
+    write_file("f.c", battery_table(5500))
+    expect use_layout(command, "f.json")
+      == refusal("f.json: battery_mv lies on the counter or past the frame's end")
+  })
+}
+
+test "the saved table has .c in place of just the final .json" with scenarios {
+  stem = each("a", "out/a", "/tmp/a", "a.v2", "a.json", "a.json/b", "a.", ".a", "", "out/")
+  with_tool(() => {
+    write_file("layout.c", "")
+    write_file("{stem}.json", battery_layout(5500))
+    expect use_layout(:encode, "{stem}.json") == CommandResult { stdout: "76c0\n" }
+    write_file("{stem}.c", "")
+    expect use_layout(:encode, "{stem}.json") == stale_table("{stem}.c")
+  })
+}
+
+test "a layout whose name doesn't end in .json has no saved table" with scenarios {
+  name = each("a", "a.txt", "a.JSON", "a.json.bak", "ajson")
+  with_tool(() => {
+    write_file(name, battery_layout(5500))
+    for stem in ["a", "a.json", name] { write_file("{stem}.c", "") }
+    expect use_layout(:encode, name) == CommandResult { stdout: "76c0\n" }
+  })
+}
+
 test "compare takes the students' own samples" with scenarios {
   layout = cross_check.hand_layout()
   with_tool(() => {

@@ -3,6 +3,11 @@
 set -eu
 project=$(dirname "$0")/..
 
+build_station() {
+  "${CC:-cc}" -std=c99 -Wall -Wextra -Werror -I"$project/legacy" -o station \
+    "$project/test/station.c" "$project/legacy/decoder.c" "$1"
+}
+
 # Plans the readings $1 in $2 bits into the folder $3, and tries each file that's written.
 plan_and_try() {
   "$PROGRAM" plan "$1" --frame-bits "$2" --out "$3" > report
@@ -12,8 +17,10 @@ plan_and_try() {
   "$PROGRAM" encode "$3/layout.json" "$3/samples.csv" > encoded
   cmp encoded "$3/frames.hex"
 
-  "${CC:-cc}" -std=c99 -Wall -Wextra -Werror -I"$project/legacy" -o station \
-    "$project/test/station.c" "$project/legacy/decoder.c" "$3/layout.c"
+  "$PROGRAM" table "$3/layout.json" > table
+  cmp table "$3/layout.c"
+
+  build_station "$3/layout.c"
   ./station < "$3/frames.hex" > heard
   "$PROGRAM" decode "$3/layout.json" "$3/frames.hex" > decoded
   cmp heard decoded
@@ -33,6 +40,33 @@ cmp heard decoded
 # The same readings always give the same files.
 "$PROGRAM" plan "$project/examples/readings.csv" --frame-bits 64 --out again > /dev/null
 diff -r flight again
+
+# Expects encode to refuse the folder `edited`, with $1 in its message.
+expect_refusal() {
+  status=0
+  "$PROGRAM" encode edited/layout.json battery.csv > encoded 2> message || status=$?
+  test "$status" = 1
+  test ! -s encoded
+  grep -q "edited/layout.c: $1" message
+}
+
+# An edited layout is refused until its table is written again, and then the ground reads it right.
+printf 'name,width,interval,low,high,group\nbattery_mv,12,1,5000,8600,\n' > wanted.csv
+printf 'battery_mv\n7400\n' > battery.csv
+"$PROGRAM" plan wanted.csv --frame-bits 16 --out edited > /dev/null
+sed 's/"low": 5000/"low": 5500/' edited/layout.json > raised
+mv raised edited/layout.json
+expect_refusal "it doesn't match"
+"$PROGRAM" table edited/layout.json > edited/layout.c
+
+# From another folder, since the limits have to let a table be read wherever it is.
+(cd flight && "$PROGRAM" encode ../edited/layout.json ../battery.csv) > encoded
+build_station edited/layout.c
+./station < encoded | grep -qx '1,0,battery_mv,7400'
+
+# A link that leads nowhere doesn't count as having no table.
+ln -sf moved.c edited/layout.c
+expect_refusal 'no such file'
 
 # These fill every bit of the largest frame, over the longest cycle.
 {
