@@ -129,6 +129,18 @@ test "encode prints no frame if a cell is bad, even one that isn't due" with sce
   })
 }
 
+test "a lone reading's missing sample doesn't send the later ones a frame early" with scenarios {
+  with_tool(() => {
+    write_file("readings.csv", header + "v,8,1,0,200,\n")
+    expect run_command(plan_command).exit_code == 0
+    write_file("log.csv", "\nv\n1\n3\n\n\n")
+    expect run_command("encode out/layout.json log.csv") == CommandResult { stdout: "01\n03\n" }
+    write_file("log.csv", "v\n1\n\n3\n")
+    expect run_command("encode out/layout.json log.csv")
+      == refusal("log.csv: line 3: v isn't a whole number that fits 64 bits")
+  })
+}
+
 test "encode refuses a layout that was edited to break a rule" with scenarios {
   with_tool(() => {
     expect run_command(plan_command).exit_code == 0
