@@ -47,3 +47,42 @@ test "a short or long row, or a repeated column, is refused" {
 test "a blank line isn't a row" {
   expect from_csv(a_and_b(), "a,b\n1,2\n\n3,4\n") == [[1, 2], [3, 4]]
 }
+
+fn just_a() -> Layout { Layout.checked(8, 1, [a_and_b().slots[0]]) }
+
+test "it's the file's columns that decide about an empty line, and not the layout's readings" {
+  expect from_csv(just_a(), "time,a\n0,1\n\n2,3\n") == [[1], [3]]
+}
+
+table Cell       | written: Str | value: Int? {
+  empty          | ""           | none
+  plain          | "1"          | 1
+  padded         | " 2 "        | 2
+  over_lines     | "\"\n\n3\""  | 3
+  spaces         | " "          | none
+  quoted_nothing | "\"\""       | none
+  word           | "x"          | none
+}
+
+test "in one column, each value keeps its row's frame, or the first row without one is named" {
+  cells = [each(Cell.all), each(Cell.all), each(Cell.all), each(Cell.all)]
+  for start in ["a\n", "\n\na\n", "\u{feff}\n\na\n", "\u{feff}\"a\n\n\"\n"] {
+    rows = cells[..(cells.find_last_where(cell => cell is not :empty) else -1) + 1]
+    lines = cells.map(cell => "{cell.written}\n")
+    lf = start + lines.join("")
+    for text in [lf, lf.trim_suffix("\n"), lf.replace("\n", "\r\n"), lf.replace("\n\n", "\n\r\n")] {
+      if rows.find_where(cell => cell.value is none) is some(at) {
+        line = (start + lines[..at].join("")).count("\n") + 1
+        expect from_csv(just_a(), text) fails SampleError.not_a_number(line, "a")
+      } else {
+        expect from_csv(just_a(), text).map(row => row.first()) == rows.map(cell => cell.value)
+      }
+    }
+  }
+}
+
+test "a missing value is named before a later row that isn't valid CSV" {
+  row = each("3,4", "\"3", "3\"", "3\r4")
+  expect from_csv(just_a(), "a\n1\n\n{row}\n") fails SampleError.not_a_number(3, "a")
+  expect from_csv(just_a(), "a\n{row}\n\n1\n") fails csv.ParseError { line: 2, .. }
+}
