@@ -3,7 +3,6 @@
 ## Open questions
 - **Should a frame say which layout it has, or carry a checksum?** Here it does neither, so a frame from another layout, or with a flipped bit, can read as valid values. Either would cost bits, and a change to the old decoder.
 - **Should `compare` refuse a file that doesn't cover the cycle?** Here it passes on fewer than 8 rows, or none, and says how many frames it compared. A script that only reads the exit code could take that for a full comparison.
-- **Should a blank line among the samples be refused?** Here it's skipped. With only one reading, a missing value looks just like that, so the later rows go out a frame early. With more readings, a missing value is refused.
 - **Does `plan` have to find the smallest frame?** Here its search is bounded, so it ends in seconds, but can miss a layout that would nearly fill the frame. A complete search could take far longer.
 - **How is an out-of-range value flagged?** SPEC.md doesn't say. Here a field of all ones is the flag, so it costs no extra bit unless a range fills its width. An on/off reading therefore takes 2 bits, and 0 to 4095 takes 13. The flag doesn't say which end of the range was passed.
 - **In what unit is a rate given?** Here it's an interval in frames: 4 means at least once in any 4 frames in a row.
@@ -30,7 +29,8 @@
 - layout.json may be edited by hand. It's refused if it breaks a rule or has an unknown field. An edit to an interval or a group needs no new table, since the table holds neither.
 - A fault in the layout is reported first, then one in its saved table, and then one in the samples or frames.
 - The saved table is looked for beside the layout's path as it was typed, even if that's a link, and `.json` has to be in lower case. A table that's a link to nowhere is refused, as one that can't be read.
-- In a file of samples, columns are found by name and others are ignored. Every reading needs a whole number that fits 64 bits in every row, even where it isn't due, or the whole file is refused. So is a file with two columns of one name. A blank line isn't a row, and gets no frame.
+- In a file of samples, columns are found by name and others are ignored. Every reading needs a whole number that fits 64 bits in every row, even where it isn't due, or the whole file is refused. So is a file with two columns of one name.
+- In a file of samples with just one column, an empty line between the header and the last row is a missing value. Any other empty line is skipped, and gets no frame. A line of spaces is a row, and isn't empty. A refusal names the first line that's wrong.
 - `--first-frame` goes up to 4,294,967,295.
 - `compare` passes on a file with no rows, and says that it compared 0 frames.
 - `decode` reports and skips a line that it can't read, and shows a code that no encoder sends as `damaged`. It prints the rest, and then exits with 1.

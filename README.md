@@ -26,7 +26,7 @@ It assigns bits and turns, decodes sample frames with the old decoder, and does 
 - layout.c, the same table for the ground station to link with legacy/decoder.c
 - samples.csv and frames.hex, in which every reading sends both ends of its range, and values beyond them
 
-**encode** takes a CSV file with a column for each reading, and prints a frame in hex for each row. To carry on after an earlier file of 100 rows, add `--first-frame 100`. Otherwise the cycle starts again, and a slow reading may be late.
+**encode** takes a CSV file with a column for each reading, and prints a frame in hex for each row. To carry on after an earlier file of 100 rows, add `--first-frame 100`. Otherwise the cycle starts again, and a slow reading may be late. A file with a missing value is refused, and with just one column, that includes an empty line between the header and the last value.
 
 **decode** prints what the old decoder reads in such frames. A frame doesn't say which layout it was written with, so with any other layout it can show wrong values and no error.
 

@@ -5,6 +5,7 @@ import ./layouts { Layout }
 import ./readings { Name, Reading }
 
 const probe_count = 6
+const byte_order_mark = "\u{feff}"
 
 // Returns whole cycles of samples, in which every reading sends every one of its probes. Neighbors
 // send different probes, so that a field which spills into the next one shows.
@@ -53,8 +54,29 @@ SampleError is Shown {
   }
 }
 
-// Columns are found by name. Any others, such as a time, are ignored.
 pub fn from_csv(layout: Layout, text: Str) -> List<Sample> {
+  has_one_column = csv.named_reader(text, ',').names.size == 1
+  if has_one_column { read_rows(layout, keep_empty_rows(text)) } else { read_rows(layout, text) }
+}
+
+// The CSV reader skips an empty line, but in one column that's a row whose value is missing. This
+// puts a space on each one between the header and the last row, so it's read as a blank cell.
+fn keep_empty_rows(text: Str) -> Text {
+  var lines = text.split('\n').list()
+  header =
+    lines.find_where(line => not is_empty_line(line.trim_prefix(byte_order_mark))) else return text
+  last_row = lines.find_last_where(line => not is_empty_line(line)) else return text
+  for at in header..last_row {
+    if is_empty_line(lines[at]) { lines[at] = " " }
+  }
+
+  lines.join("\n")
+}
+
+fn is_empty_line(line: Str) -> Bool { line is "" | "\r" }
+
+// Columns are found by name. Any others, such as a time, are ignored.
+fn read_rows(layout: Layout, text: Str) -> List<Sample> {
   var reader = csv.named_reader(text, ',')
   reader.rename_columns(name => name.trim())
   columns = layout.slots.map(slot => {

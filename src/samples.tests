@@ -44,7 +44,7 @@ test "a short or long row, or a repeated column, is refused" {
   expect from_csv(a_and_b(), text) fails csv.ParseError { .. }
 }
 
-test "a blank line isn't a row" {
+test "in two columns, a blank line isn't a row" {
   expect from_csv(a_and_b(), "a,b\n1,2\n\n3,4\n") == [[1, 2], [3, 4]]
 }
 
