@@ -366,6 +366,27 @@ test "compare takes the students' own samples" with scenarios {
   })
 }
 
+const hand_header = "mode,battery_mv,battery_ma,gyro_x,gyro_y,gyro_z,mag_x,mag_y,mag_z,sun_face,"
+  + "temp_battery,temp_radio,temp_panel,resets,antenna_out,uptime_s,rssi_dbm\n"
+
+const hand_row = "1,7400,-150,1,2,3,10,20,30,2,15,25,40,3,1,86400,-90\n"
+
+test "compare needs a row for every turn, and an empty line isn't one" with scenarios {
+  count = each(0..=9)
+  with_tool(() => {
+    rows = hand_row.repeat(count / 2) + "\n" + hand_row.repeat(count - count / 2)
+    write_file("log.csv", hand_header + rows)
+    expect run_command("compare log.csv")
+      == if count < 8 {
+        refusal("it takes at least 8 rows to compare the whole cycle, but the file has {count}")
+      } else {
+        CommandResult {
+          stdout: "On the hand-made layout, both encoders gave the same bytes for {count} frames.\n",
+        }
+      }
+  })
+}
+
 test "decode prints what it could read, and fails if that isn't everything" with scenarios {
   with_tool(() => {
     expect run_command(plan_command).exit_code == 0
