@@ -160,6 +160,19 @@ pub spec fn encoders_agreed(samples: [Sample]) -> Bool {
   }
 }
 
+// In some frame with this turn, the old encoder gave the bytes that we send for the same values.
+spec fn agreed_on_turn(layout: Layout, turn: Int) -> Bool {
+  any Legacy.encode(number, values) returned bytes {
+    number % layout.cycle == turn and frames.is_encoding(bytes, layout, number, values)
+  }
+}
+
+pub spec fn agreed_on_every_turn() -> Bool {
+  any hand_layout returned layout {
+    every turn in 0..layout.cycle { agreed_on_turn(layout, turn) }
+  }
+}
+
 // Fails unless both encoders give the same bytes for these samples of the hand-made layout.
 pub fn compare_encoders(samples: [Sample]) {
   claim if succeeds { encoders_agreed(samples) }

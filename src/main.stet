@@ -289,6 +289,8 @@ fn compare(samples_file: cli.File?) -> Text {
     }
   }
 
+  claim if succeeds { cross_check.agreed_on_every_turn() }
+
   layout = cross_check.hand_layout()
   values = match samples_file {
     some(file) => load(file, text => samples.from_csv(layout, text))
