@@ -2,7 +2,6 @@
 
 ## Open questions
 - **Should a frame say which layout it has, or carry a checksum?** Here it does neither, so a frame from another layout, or with a flipped bit, can read as valid values. Either would cost bits, and a change to the old decoder.
-- **Should `compare` refuse a file that doesn't cover the cycle?** Here it passes on fewer than 8 rows, or none, and says how many frames it compared. A script that only reads the exit code could take that for a full comparison.
 - **Does `plan` have to find the smallest frame?** Here its search is bounded, so it ends in seconds, but can miss a layout that would nearly fill the frame. A complete search could take far longer.
 - **How is an out-of-range value flagged?** SPEC.md doesn't say. Here a field of all ones is the flag, so it costs no extra bit unless a range fills its width. An on/off reading therefore takes 2 bits, and 0 to 4095 takes 13. The flag doesn't say which end of the range was passed.
 - **In what unit is a rate given?** Here it's an interval in frames: 4 means at least once in any 4 frames in a row.
@@ -18,6 +17,7 @@
 6. On the old hand-made layout, our frames are the old encoder's, byte for byte.
 7. `encode` and `decode` never print anything from a layout that differs from its saved table.
 8. A folder that any version of `plan` wrote is accepted as it stands. So is any valid layout whose saved table came from `table`. The table's text therefore can't change, even in a comment.
+9. `compare` only reports agreement once every turn of the hand-made cycle has been compared.
 
 ## Other rules
 - `plan` takes the shortest cycle that it can fit, so a reading may come more often than was asked. A group comes as often as its most urgent reading needs.
@@ -32,6 +32,5 @@
 - In a file of samples, columns are found by name and others are ignored. Every reading needs a whole number that fits 64 bits in every row, even where it isn't due, or the whole file is refused. So is a file with two columns of one name.
 - In a file of samples with just one column, an empty line between the header and the last row is a missing value. Any other empty line is skipped, and gets no frame. A line of spaces is a row, and isn't empty. A refusal names the first line that's wrong.
 - `--first-frame` goes up to 4,294,967,295.
-- `compare` passes on a file with no rows, and says that it compared 0 frames.
 - `decode` reports and skips a line that it can't read, and shows a code that no encoder sends as `damaged`. It prints the rest, and then exits with 1.
 - Frames have no checksum, which is left to the radio link. So a flipped bit can read as another valid value.

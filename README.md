@@ -36,7 +36,7 @@ A layout's *saved table* is the file at the same path, with `.c` in place of the
 - If there's no such file, or the layout's name doesn't end in `.json`, they go on without it.
 - `beacon` can't know which table a station was built with. Rebuilding it is up to you.
 
-**compare** checks that the new and the old encoder give the same bytes on the old hand-made layout (legacy/hand_table.c). It uses generated samples, or a CSV file that you name.
+**compare** checks that the new and the old encoder give the same bytes on the old hand-made layout (legacy/hand_table.c). It uses generated samples, or a CSV file that you name, which needs at least 8 rows, one for each turn of that layout's cycle.
 
 The exit code is 1 if the work couldn't be done, and 2 for a wrong command line.
 
@@ -49,7 +49,7 @@ The exit code is 1 if the work couldn't be done, and 2 for a wrong command line.
 
 The old C code is consulted on every run too, with a table that's made from the layout in use, and not with a saved layout.c. Nothing is proved of that code, but it's proved that these checks are made in full:
 - `plan` saves and `encode` prints no frame until the old decoder has read back all of them, with each value that's due either exact or flagged.
-- `compare` only reports agreement if the old encoder gave our bytes for every sample. `plan` saves nothing until `compare` has passed.
+- `compare` only reports agreement if the old encoder gave our bytes for every sample, and in every turn of the hand-made cycle. `plan` saves nothing until `compare` has passed.
 
 **Proved.**
 - A value gets the out-of-range flag exactly when it's out of range. Any other is coded exactly, and no code is too wide for its field, so nothing wraps.

@@ -173,14 +173,28 @@ pub spec fn agreed_on_every_turn() -> Bool {
   }
 }
 
-// Fails unless both encoders give the same bytes for these samples of the hand-made layout.
+pub data TooFewRows { needed: Size, given: Size }
+
+TooFewRows is Shown {
+  fn text(self) -> Text {
+    "it takes at least {@needed} rows to compare the whole cycle, but the file has {@given}"
+  }
+}
+
+// Fails unless both encoders give the same bytes for these samples of the hand-made layout, and
+// the samples cover its cycle.
 pub fn compare_encoders(samples: [Sample]) {
   claim if succeeds { encoders_agreed(samples) }
 
-  ours = verified_frames(hand_layout(), samples)
+  layout = hand_layout()
+  ours = verified_frames(layout, samples)
   for number, frame in ours {
     invariant every i in 0..number { old_encoder_gave(ours[i], i, samples[i]) }
 
     if frame != Legacy.encode(number, samples[number]) { fail Mismatch.other_bytes(number) }
+  }
+
+  if samples.size < layout.cycle {
+    fail TooFewRows { needed: layout.cycle, given: samples.size }
   }
 }

@@ -359,9 +359,9 @@ test "a layout whose name doesn't end in .json has no saved table" with scenario
 test "compare takes the students' own samples" with scenarios {
   layout = cross_check.hand_layout()
   with_tool(() => {
-    write_file("log.csv", samples.to_csv(layout, [List.filled(layout.slots.size, 3)]))
+    write_file("log.csv", samples.to_csv(layout, List.filled(8, List.filled(layout.slots.size, 3))))
     expect run_command("compare log.csv") == CommandResult {
-      stdout: "On the hand-made layout, both encoders gave the same bytes for 1 frame.\n",
+      stdout: "On the hand-made layout, both encoders gave the same bytes for 8 frames.\n",
     }
   })
 }
@@ -384,6 +384,14 @@ test "compare needs a row for every turn, and an empty line isn't one" with scen
           stdout: "On the hand-made layout, both encoders gave the same bytes for {count} frames.\n",
         }
       }
+  })
+}
+
+test "compare reports a bad cell before it counts the rows" with scenarios {
+  with_tool(() => {
+    write_file("log.csv", hand_header + hand_row.replace("7400", ""))
+    expect run_command("compare log.csv")
+      == refusal("log.csv: line 2: battery_mv isn't a whole number that fits 64 bits")
   })
 }
 
