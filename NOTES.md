@@ -1,12 +1,7 @@
 # Notes
 
 ## Open questions
-- **Should a frame say which layout it has, or carry a checksum?** Here it does neither, so a frame from another layout, or with a flipped bit, can read as valid values. Either would cost bits, and a change to the old decoder.
-- **Does `plan` have to find the smallest frame?** Here its search is bounded, so it ends in seconds, but can miss a layout that would nearly fill the frame. A complete search could take far longer.
-- **How is an out-of-range value flagged?** SPEC.md doesn't say. Here a field of all ones is the flag, so it costs no extra bit unless a range fills its width. An on/off reading therefore takes 2 bits, and 0 to 4095 takes 13. The flag doesn't say which end of the range was passed.
-- **In what unit is a rate given?** Here it's an interval in frames: 4 means at least once in any 4 frames in a row.
-- **May a reading move about, or come at uneven gaps?** Here it may not: the old table gives it one position, one period and one phase. A few sets of readings would fit a smaller frame if it could.
-- **What can the old ground station take?** SPEC.md gives no format, so the one in legacy/beacon.h was made up for it: up to 2,048 bits in a frame (one AX.25 packet), 256 frames in a cycle and 32 bits in a reading.
+None.
 
 ## Rules that must always hold
 1. No two readings share a bit in the same frame, and none lies on the frame counter or past the frame's end.
@@ -20,6 +15,11 @@
 9. `compare` only reports agreement once every turn of the hand-made cycle has been compared.
 
 ## Other rules
+- The format is the old one in legacy/beacon.h, with its limits: 2,048 bits in a frame, 256 frames in a cycle and 32 bits in a reading.
+- A field of all ones is the out-of-range flag, so an on/off reading takes 2 bits, and 0 to 4095 takes 13. The flag doesn't say which end of the range was passed.
+- A rate is an interval in frames: 4 means at least once in any 4 frames in a row.
+- A reading has one position, one period and one phase.
+- The planner's search is bounded, and may miss a layout that would nearly fill the frame.
 - `plan` takes the shortest cycle that it can fit, so a reading may come more often than was asked. A group comes as often as its most urgent reading needs.
 - The same readings and frame size always give the same layout from one version of `beacon`. Another version may choose differently, so keep the saved folder.
 - If `plan` finds no layout, it writes nothing, and names a frame size that would do if it finds one.
@@ -33,4 +33,4 @@
 - In a file of samples with just one column, an empty line between the header and the last row is a missing value. Any other empty line is skipped, and gets no frame. A line of spaces is a row, and isn't empty. A refusal names the first line that's wrong.
 - `--first-frame` goes up to 4,294,967,295.
 - `decode` reports and skips a line that it can't read, and shows a code that no encoder sends as `damaged`. It prints the rest, and then exits with 1.
-- Frames have no checksum, which is left to the radio link. So a flipped bit can read as another valid value.
+- Frames carry no layout id and no checksum. So a frame from another layout, or with a flipped bit, can read as valid values.

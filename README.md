@@ -58,9 +58,9 @@ The old C code is consulted on every run too, with a table that's made from the 
 - Wherever the ground starts to listen in such a run, each reading comes within its interval, if the radio loses no frame. That holds across two files too, if the second one's `--first-frame` carries on from the first. Giving the right number is up to you.
 - A planned layout has the frame size that was asked for, and all the readings that were read from the file, with their requirements unchanged.
 - `plan` hands on for saving just the layout, samples and frames that it checked, and no other command writes a file.
-- `encode` and `decode` print nothing from a layout that has a saved table, unless they've read that table and it's what `table` would print. Working out the table's path is only tested.
+- `encode` and `decode` print nothing from a layout that has a saved table, unless they've read that table and it's what `table` would print. Which names have a saved table, and at what path, is only tested.
 - `table` prints the same text for a layout as `plan` hands on for layout.c.
-- No file is read but those on the command line and, for `encode` and `decode` alone, the saved table.
+- Apart from saving `plan`'s folder, a command only looks at the files on its command line and, for `encode` and `decode`, the saved table.
 - Every field of a layout goes into layout.json's writer, and comes from its reader, unchanged.
 - `decode` fails if it reported a problem.
 
@@ -71,7 +71,7 @@ The proofs start from what the CSV and JSON readers return, and stop at the text
 - The C code and its glue, and that the two encoders agree beyond the samples of a run. They're compared on every value in range, in every turn, of each hand-made reading but uptime_s, which is sampled.
 - That a matching saved table is accepted, and that the table's text changes with every edit that the ground has to know of.
 - That the generated samples reach both ends of every range.
-- Reading the CSV files, the text of the saved files and the reports, and what `decode` prints. layout.c is linked into a plain C ground station, which has to print the same.
+- Reading the CSV files (including their empty lines), the text of the saved files and the reports, and what `decode` prints. layout.c is linked into a plain C ground station, which has to print the same.
 - That the folder appears whole or not at all, and the exit codes.
 
 One test also takes generated readings through `plan`, `encode` and `decode`, and judges what arrives without looking at the layout.
