@@ -3,6 +3,7 @@ import codec
 import ./layouts {
   Layout, Offset, Period, Slot, arrives_in_time, counter_bits, is_in_frame, uses_bit,
 }
+import ./readings { flag }
 
 pub type Frame = List<u8>
 
@@ -17,26 +18,35 @@ spec fn holds(frame: [u8], offset: Int, width: Int, code: u64) -> Bool {
   every at in offset..offset + width { bit_at(frame, at) == has_bit(code, offset + width - 1 - at) }
 }
 
-// Past the counter, no bit is set unless one of these readings has it in this frame.
-spec fn is_otherwise_zero(frame: [u8], slots: [Slot], cycle: Period, frame_number: Int) -> Bool {
-  every at in counter_bits(cycle)..frame.size * 8 {
+// Past the counter, no bit is set unless a reading or a retired place has it in this frame.
+spec fn is_otherwise_zero(frame: [u8], layout: Layout, frame_number: Int) -> Bool {
+  every at in counter_bits(layout.cycle)..frame.size * 8 {
     if bit_at(frame, at) {
-      any slot in slots { uses_bit(slot, cycle, frame_number, at) }
+      any slot in layout.slots { uses_bit(slot, layout.cycle, frame_number, at) }
+        or any place in layout.retired { uses_bit(place, layout.cycle, frame_number, at) }
     }
   }
 }
 
-// The frame holds its turn, the code of every reading that's due in it, and nothing else.
+spec fn is_flagged(frame: [u8], slot: Slot) -> Bool {
+  holds(frame, slot.offset, slot.reading.width, u64((1 << slot.reading.width) - 1))
+}
+
+// The frame holds its turn, the code of every reading that's due in it, all ones in every retired
+// place that's due, and nothing else.
 pub spec fn is_encoding(frame: [u8], layout: Layout, frame_number: Int, sample: [Int]) -> Bool {
   frame_number >= 0
     and sample.size == layout.slots.size
     and frame.size == layout.frame_bits.ceil_div(8)
     and holds(frame, 0, counter_bits(layout.cycle), u64(frame_number % layout.cycle))
-    and is_otherwise_zero(frame, layout.slots, layout.cycle, frame_number)
+    and is_otherwise_zero(frame, layout, frame_number)
     and every i, slot in layout.slots {
       if is_in_frame(slot, layout.cycle, frame_number) {
         holds(frame, slot.offset, slot.reading.width, slot.reading.code(sample[i]))
       }
+    }
+    and every place in layout.retired {
+      if is_in_frame(place, layout.cycle, frame_number) { is_flagged(frame, place) }
     }
 }
 
@@ -64,6 +74,11 @@ pub fn encode(layout: Layout, frame_number: Size, sample: [Int]) -> Frame {
     if slot.is_due(turn) {
       put_field(edit frame, slot.offset, slot.reading.width, slot.reading.code(sample[i]))
     }
+  }
+
+  for place in layout.retired {
+    width = place.reading.width
+    if place.is_due(turn) { put_field(edit frame, place.offset, width, u64(flag(width))) }
   }
 
   frame

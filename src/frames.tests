@@ -35,3 +35,9 @@ test "the widest field can straddle five bytes, in a cycle that needs no counter
   layout = Layout.checked(36, 1, [Slot { reading, offset: 4, period: 1, phase: 0 }])
   expect encode(layout, 7, [0xdead_beef]) == [0x0d, 0xea, 0xdb, 0xee, 0xf0]
 }
+
+test "a retired place is all ones in its own turns, and takes no sample" {
+  [fast, slow] = small_layout().slots else panic("it has two slots")
+  expect encode_all(Layout.checked(16, 3, [fast], [slow]), [[157], [-100], [-99]])
+    == [[0b00_100000, 0b001_000_00], [0b01_000000, 0b000_111_00], [0b10_000000, 0b001_000_00]]
+}

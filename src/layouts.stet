@@ -20,6 +20,7 @@ pub type Layout {
   pub readonly frame_bits: FrameBits,
   pub readonly cycle: Period,
   pub readonly slots: List<Slot>,
+  pub readonly retired: List<Slot>,  // Slots of earlier layouts, which old stations still read.
 }
   // Every reading lies after the counter, and inside the frame.
   claim counter_bits(@cycle) <= @frame_bits
@@ -44,6 +45,9 @@ pub type Layout {
   claim every i in 0..@slots.size {
     every j in 0..i { @slots[i].reading.name != @slots[j].reading.name }
   }
+
+  // A retired place has its bits to itself, as a reading does.
+  claim every i in 0..@retired.size { is_set_aside(@frame_bits, @cycle, @slots, @retired, i) }
 
 // The claims count frames from the first one ever sent, so they run on across the cycle's end.
 pub spec fn is_in_frame(slot: Slot, cycle: Period, frame: Int) -> Bool {
@@ -80,13 +84,34 @@ spec fn can_coexist(a: Slot, b: Slot, cycle: Period) -> Bool {
   a.reading.name != b.reading.name and share_no_bit(a, b, cycle) and keep_group(a, b, cycle)
 }
 
-spec fn keeps_the_rules(frame_bits: FrameBits, cycle: Period, slots: [Slot]) -> Bool {
-  counter_bits(cycle) <= frame_bits and every i, slot in slots {
-    counter_bits(cycle) <= slot.offset
-      and slot.offset + slot.reading.width <= frame_bits
-      and is_never_late(slot, cycle)
-      and every j in 0..i { can_coexist(slot, slots[j], cycle) }
-  }
+spec fn keeps_the_rules(
+  frame_bits: FrameBits,
+  cycle: Period,
+  slots: [Slot],
+  retired: [Slot],
+) -> Bool {
+  counter_bits(cycle) <= frame_bits
+    and every i, slot in slots {
+      counter_bits(cycle) <= slot.offset
+        and slot.offset + slot.reading.width <= frame_bits
+        and is_never_late(slot, cycle)
+        and every j in 0..i { can_coexist(slot, slots[j], cycle) }
+    }
+    and every i in 0..retired.size { is_set_aside(frame_bits, cycle, slots, retired, i) }
+}
+
+spec fn is_set_aside(
+  frame_bits: FrameBits,
+  cycle: Period,
+  slots: [Slot],
+  retired: [Slot],
+  i: Int,
+) -> Bool {
+  retired.get(i) is some(place)
+    and counter_bits(cycle) <= place.offset
+    and place.offset + place.reading.width <= frame_bits
+    and every slot in slots { share_no_bit(place, slot, cycle) }
+    and every j in 0..i { share_no_bit(place, retired[j], cycle) }
 }
 
 // A frame starts with its turn, in this many bits.
@@ -107,6 +132,9 @@ pub type Fault =
   | repeated(Name)
   | overlap(Name, Name)
   | separated(Name, Name)
+  | retired_misplaced(Name)
+  | retired_overlap(Name, Name)
+  | uses_retired(reading: Name, retired: Name)
 
 Fault is Shown {
   fn text(self) -> Text {
@@ -117,17 +145,28 @@ Fault is Shown {
       :repeated(name) => "two readings are named {name}"
       :overlap(a, b) => "{a} and {b} share a bit in the same frame"
       :separated(a, b) => "{a} and {b} are in one group, but not in the same frames"
+      :retired_misplaced(name) =>
+        "the retired place of {name} lies on the counter or past the frame's end"
+      :retired_overlap(a, b) => "the retired places of {a} and {b} share a bit in the same frame"
+      :uses_retired(name, retired) => "{name} uses a bit of the retired place of {retired}"
     }
   }
 }
 
-pub fn Layout.checked(frame_bits: FrameBits, cycle: Period, take slots: List<Slot>) -> Layout {
+pub fn Layout.checked(
+  frame_bits: FrameBits,
+  cycle: Period,
+  take slots: List<Slot>,
+  take retired: List<Slot> = [],
+) -> Layout {
   claim if succeeds {
     result.frame_bits == frame_bits and result.cycle == cycle and result.slots == old slots
   }
 
+  claim if succeeds { result.retired == old retired }
+
   // No good layout is refused.
-  claim if keeps_the_rules(frame_bits, cycle, old slots) { succeeds }
+  claim if keeps_the_rules(frame_bits, cycle, old slots, old retired) { succeeds }
 
   if counter_bits(cycle) > frame_bits { fail Fault.no_room_for_counter }
   for i, slot in slots {
@@ -137,7 +176,30 @@ pub fn Layout.checked(frame_bits: FrameBits, cycle: Period, take slots: List<Slo
     for j in 0..i { check_pair(slot, slots[j], cycle) }
   }
 
-  Layout { frame_bits, cycle, slots }
+  for i in 0..retired.size { check_retired(frame_bits, cycle, slots, retired, i) }
+
+  Layout { frame_bits, cycle, slots, retired }
+}
+
+fn check_retired(frame_bits: FrameBits, cycle: Period, slots: [Slot], retired: [Slot], i: Size) {
+  require i < retired.size
+  claim succeeds == is_set_aside(frame_bits, cycle, slots, retired, i)
+
+  place = retired[i]
+  name = place.reading.name
+  if place.offset < counter_bits(cycle) or place.end() > frame_bits {
+    fail Fault.retired_misplaced(name)
+  }
+
+  for slot in slots {
+    if overlap(place, slot, cycle) { fail Fault.uses_retired(slot.reading.name, name) }
+  }
+
+  for j in 0..i {
+    if overlap(place, retired[j], cycle) {
+      fail Fault.retired_overlap(retired[j].reading.name, name)
+    }
+  }
 }
 
 fn recurs_in_time(slot: Slot, cycle: Period) -> Bool {

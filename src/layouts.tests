@@ -57,3 +57,23 @@ test "a group's readings are in just the same frames" {
 test "two readings can't have one name" {
   expect Layout.checked(8, 1, [nibble("a", 0, 1, 0), nibble("a", 4, 1, 0)]) fails :repeated("a")
 }
+
+test "no reading may use a retired bit in its turns, even under the old name" {
+  name: Name = each("a", "b")
+  retired = nibble("a", 3, 2, 0)
+  _ = Layout.checked(12, 6, [nibble(name, 3, 2, 1), nibble("c", 7, 1, 0)], [retired])
+  expect Layout.checked(12, 6, [nibble(name, 6, 3, 1)], [retired]) fails :uses_retired(name, "a")
+}
+
+test "a retired place lies between the counter and the frame's end, and not on another" {
+  _ = Layout.checked(10, 4, [], [nibble("a", 2, 1, 0), nibble("a", 6, 1, 0)])
+  expect Layout.checked(10, 4, [], [nibble("a", each(1, 7), 1, 0)]) fails :retired_misplaced("a")
+
+  crossing = [nibble("a", 2, 1, 0), nibble("b", 5, 4, 3)]
+  expect Layout.checked(10, 4, [], crossing) fails :retired_overlap("a", "b")
+}
+
+test "a retired place has no interval or group to keep" {
+  retired = nibble("y", 2, 4, 1, interval: 1, group: "imu")
+  expect Layout.checked(8, 4, [nibble("x", 2, 2, 0, group: "imu")], [retired]) succeeds
+}
