@@ -5,7 +5,12 @@ import unicode
 import ./layouts { FrameBits, Layout, Period, Slot, counter_bits }
 
 // What a file says. It may have been edited by hand, so it isn't a Layout until it's been checked.
-data SavedLayout { frame_bits: FrameBits, cycle: Period, slots: List<Slot> }
+data SavedLayout {
+  frame_bits: FrameBits,
+  cycle: Period,
+  slots: List<Slot>,
+  retired: List<Slot>? = none,  // An empty list is left out, so `plan` never writes this field.
+}
 
 SavedLayout is Json { is_saved = true }
 
@@ -13,6 +18,7 @@ spec fn describes(saved: SavedLayout, layout: Layout) -> Bool {
   saved.frame_bits == layout.frame_bits
     and saved.cycle == layout.cycle
     and saved.slots == layout.slots
+    and (saved.retired else []) == layout.retired
 }
 
 pub fn to_json(layout: Layout) -> Text {
@@ -20,7 +26,13 @@ pub fn to_json(layout: Layout) -> Text {
     describes(saved, layout) and result == json.pretty(text) + "\n"
   }
 
-  saved = SavedLayout { frame_bits: layout.frame_bits, cycle: layout.cycle, slots: layout.slots }
+  saved = SavedLayout {
+    frame_bits: layout.frame_bits,
+    cycle: layout.cycle,
+    slots: layout.slots,
+    retired: if layout.retired.is_empty() { none } else { layout.retired },
+  }
+
   json.pretty(json.encode(saved)) + "\n"
 }
 
@@ -32,7 +44,7 @@ pub fn from_json(text: Str) -> Layout {
   }
 
   saved = json.decode_strict<SavedLayout>(text)
-  Layout.checked(saved.frame_bits, saved.cycle, saved.slots)
+  Layout.checked(saved.frame_bits, saved.cycle, saved.slots, saved.retired else [])
 }
 
 pub fn to_c(layout: Layout) -> Text {

@@ -35,6 +35,17 @@ test "a file that was edited by hand has to keep the rules" {
   expect from_json(text.replace(`"group"`, `"gruop"`)) fails json.Error { .. }
 }
 
+test "retired places are in the JSON only if there are some, and never in the table" {
+  [a, b] = two_slots().slots else panic("it has two slots")
+  layout = Layout.checked(5, 2, [a], [b])
+  expect from_json(to_json(layout)) == layout
+  expect to_c(layout) == to_c(Layout.checked(5, 2, [a]))
+  expect not to_json(two_slots()).contains("retired")
+
+  edited = to_json(layout).replace(`"phase": 0`, `"phase": 1`)
+  expect from_json(edited) fails layouts.Fault.uses_retired("a", "b")
+}
+
 test "the C table has its columns in the order of struct beacon_row" {
   expect to_c(two_slots()).contains("\n" + `  {"a", 1, 4, 2, 0, -2, 9},` + "\n")
   expect to_c(two_slots()).ends_with("  5, 2, 2, rows,\n};\n")
