@@ -8,11 +8,11 @@ pub data Block { width: Size, interval: Interval }
 pub data Place { offset: Size, period: Period, phase: Turn }
 
 // How many blocks each style may place in its retries. Few blocks get many tries, and many get few.
-const retry_budget = 4000
+pub const retry_budget = 4000
 
 // :tight fills one frame before it starts the next, which keeps room for wide, slow blocks. :level
 // fills them evenly, so that periods such as 2, 3 and 5 can lie in bands with little waste between.
-type Style = tight | level
+pub type Style = tight | level
 
 // Returns a place for each block, in frames that have `room` bits. It always gives the same answer.
 pub fn pack(blocks: [Block], cycle: Period, room: Size) -> List<Place>? {
@@ -34,7 +34,7 @@ pub fn pack(blocks: [Block], cycle: Period, room: Size) -> List<Place>? {
 }
 
 // A period that divides the cycle leaves the same gap across the cycle's end as anywhere else.
-fn divisors(cycle: Period) -> List<Period> {
+pub fn divisors(cycle: Period) -> List<Period> {
   var periods = List<Period>()
   for period in 1..=cycle {
     if cycle % period == 0 { periods.push(period) }
@@ -43,12 +43,12 @@ fn divisors(cycle: Period) -> List<Period> {
   periods
 }
 
-fn longest_period(periods: [Period], interval: Interval) -> Period {
+pub fn longest_period(periods: [Period], interval: Interval) -> Period {
   periods.last_where(period => period <= interval) else panic("1 divides every cycle")
 }
 
 // A run of free bits, from `start` up to `end`.
-data Gap { start: Size, end: Size }
+pub data Gap { start: Size, end: Size }
 
 type Packer {
   room: Size,
@@ -92,7 +92,7 @@ fn Packer.place_all(edit self, blocks: [Block], longest: [Period], style: Style)
 }
 
 // Takes these bits out of the gap that has them.
-fn occupy(edit gaps: List<Gap>, start: Size, end: Size) {
+pub fn occupy(edit gaps: List<Gap>, start: Size, end: Size) {
   at = gaps.find_where(gap => end <= gap.end) else panic("a block only goes in a gap")
   gap = gaps.remove(at)
   if end < gap.end { gaps.insert(at, Gap { start: end, end: gap.end }) }

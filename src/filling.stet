@@ -1,0 +1,172 @@
+// Finds places for readings in the bits that a layout leaves free. Those bits are often scattered,
+// so unlike in packing.stet, a group isn't one block. A lone reading gets a place if there is one,
+// but with more, the search is bounded and may miss places that exist.
+import random
+import ./layouts { FrameBits, Period, Slot, Turn, counter_bits }
+import ./packing { Gap, Style, divisors, longest_period, occupy, retry_budget }
+import ./readings { Interval, Reading }
+
+pub data Turns { period: Period, phase: Turn }
+
+// Readings that need places in the same turns, which may be fixed already.
+pub data Request { readings: List<Reading>, turns: Turns? } where not readings.is_empty()
+
+// A try looks through all the free bits, however few readings it places.
+const max_retries = 250
+
+// Returns a slot for each reading, in no special order, with no bit of those that are `taken` from
+// one layout. It always gives the same answer.
+pub fn fill(
+  requests: [Request],
+  taken: [Slot],
+  frame_bits: FrameBits,
+  cycle: Period,
+) -> List<Slot>? {
+  free = List.filled_by(cycle, turn => free_gaps(taken, frame_bits, cycle, turn))
+  var filler = Filler { periods: divisors(cycle), gaps: [], noise: none }
+
+  // Frequent readings go first, then those with no choice of turns, and then wide ones.
+  var queue = requests.sorted_by(
+    request => (
+      request.turns?.period else longest_period(filler.periods, request.interval()),
+      request.turns is none,
+      -request.readings.sum(reading => reading.width),
+    )
+  )
+
+  count = requests.sum(request => request.readings.size)
+  for attempt in 0..=min(max_retries, retry_budget / max(count, 1)) {
+    var stuck = 0
+    for style in Style.all {
+      filler.gaps = free
+      placed = filler.place_until_stuck(queue, style)
+      if placed.size == queue.size { return placed.flat_map(slots => slots) }
+      stuck = placed.size
+    }
+
+    // What found no room gets the first choice next time.
+    queue.insert(0, queue.remove(stuck))
+    filler.noise = random.new(u64(attempt))
+  }
+
+  none
+}
+
+fn Request.interval(self) -> Interval {
+  @readings.map(reading => reading.interval).min() else panic("a request has a reading")
+}
+
+fn free_gaps(taken: [Slot], frame_bits: FrameBits, cycle: Period, turn: Size) -> List<Gap> {
+  var gaps: List<Gap> = [Gap { start: counter_bits(cycle), end: frame_bits }]
+  for slot in taken {
+    if slot.is_due(turn) { occupy(edit gaps, slot.offset, slot.end()) }
+  }
+
+  gaps
+}
+
+type Filler {
+  periods: List<Period>,
+  gaps: List<List<Gap>>,  // For each turn, all of its free bits, from the lowest.
+  noise: random.Rng?,     // Only retries have it.
+}
+
+// Returns a number below `count`, which is 0 except in a retry.
+fn Filler.roll(edit self, count: Int) -> Int {
+  if edit @noise is some(rng) { rng.below(count) } else { 0 }
+}
+
+// Returns the slots of each request, up to the first that finds no room.
+fn Filler.place_until_stuck(edit self, queue: [Request], style: Style) -> List<List<Slot>> {
+  var placed = List<List<Slot>>()
+  for request in queue {
+    // A retry puts about one request anywhere that it fits, to get away from the greedy choices.
+    is_gamble = @roll(queue.size + 1) == 1
+    slots = @choose(request, style, is_gamble) else break
+    for slot in slots {
+      for turn in slot.phase..@gaps.size by slot.period {
+        occupy(edit @gaps[turn], slot.offset, slot.end())
+      }
+    }
+
+    placed.push(slots)
+  }
+
+  placed
+}
+
+data Option { slots: List<Slot>, period: Period, cost: Int }
+
+fn Filler.choose(edit self, request: Request, style: Style, is_gamble: Bool) -> List<Slot>? {
+  var members = request.readings.sorted_by(reading => -reading.width)
+  var choices = @turns_for(request)
+  if edit @noise is some(rng) {
+    rng.shuffle(edit members)
+    rng.shuffle(edit choices)
+  }
+
+  options = choices.filter_map(turns => @fit(members, turns, style, is_gamble))
+  if is_gamble { return options.first()?.slots }
+  options.min_by(option => (-option.period, option.cost))?.slots
+}
+
+fn Filler.turns_for(self, request: Request) -> List<Turns> {
+  if request.turns is some(fixed) { return [fixed] }
+
+  interval = request.interval()
+  @periods
+    .filter(period => period <= interval)
+    .flat_map(period => List.filled_by(period, phase => Turns { period, phase }))
+}
+
+// The bits that are free in all of these turns.
+fn Filler.gaps_in(self, turns: Turns) -> List<Gap> {
+  var gaps = @gaps[turns.phase]
+  for turn in turns.phase + turns.period..@gaps.size by turns.period {
+    gaps = intersection(gaps, @gaps[turn])
+  }
+
+  gaps
+}
+
+fn intersection(a: [Gap], b: [Gap]) -> List<Gap> {
+  var both = List<Gap>(), i = 0, j = 0
+  while i < a.size and j < b.size {
+    start = max(a[i].start, b[j].start)
+    end = min(a[i].end, b[j].end)
+    if start < end { both.push(Gap { start, end }) }
+    if a[i].end < b[j].end { i += 1 } else { j += 1 }
+  }
+
+  both
+}
+
+// Puts each reading in turn in the cheapest gap that holds it. A retry may use either end of that.
+fn Filler.fit(
+  edit self,
+  members: [Reading],
+  turns: Turns,
+  style: Style,
+  is_gamble: Bool,
+) -> Option? {
+  var gaps = @gaps_in(turns)
+  var option = Option { slots: [], period: turns.period, cost: 0 }
+  for reading in members {
+    roomy = gaps.filter(gap => gap.start + reading.width <= gap.end)
+    cheapest = try roomy.find_min_by(gap => cost(gap, style))
+    chosen = roomy[if is_gamble { @roll(roomy.size) } else { cheapest }]
+    offset = if @roll(2) == 0 { chosen.start } else { chosen.end - reading.width }
+    occupy(edit gaps, offset, offset + reading.width)
+    option.cost += cost(chosen, style)
+    option.slots.push(Slot { reading, offset, period: turns.period, phase: turns.phase })
+  }
+
+  option
+}
+
+fn cost(gap: Gap, style: Style) -> Int {
+  match style {
+    :tight => gap.end - gap.start
+    :level => gap.start
+  }
+}
