@@ -125,6 +125,17 @@ pub fn counter_bits(cycle: Period) -> Int {
 pub fn Slot.end(self) -> Int { @offset + @reading.width }
 pub fn Slot.is_due(self, turn: Size) -> Bool { turn % @period == @phase }
 
+// Whether the ground's table has the same row for both. It holds no interval and no group.
+pub fn Slot.has_same_row(self, other: Slot) -> Bool {
+  @offset == other.offset
+    and @period == other.period
+    and @phase == other.phase
+    and @reading.name == other.reading.name
+    and @reading.width == other.reading.width
+    and @reading.low == other.reading.low
+    and @reading.high == other.reading.high
+}
+
 pub type Fault =
   | no_room_for_counter
   | misplaced(Name)
@@ -202,7 +213,7 @@ fn check_retired(frame_bits: FrameBits, cycle: Period, slots: [Slot], retired: [
   }
 }
 
-fn recurs_in_time(slot: Slot, cycle: Period) -> Bool {
+pub fn recurs_in_time(slot: Slot, cycle: Period) -> Bool {
   claim result == is_never_late(slot, cycle)
 
   for turn in 0..cycle {
@@ -273,7 +284,7 @@ fn overlap(a: Slot, b: Slot, cycle: Period) -> Bool {
   false
 }
 
-fn have_same_turns(a: Slot, b: Slot, cycle: Period) -> Bool {
+pub fn have_same_turns(a: Slot, b: Slot, cycle: Period) -> Bool {
   claim result == every frame: Size { is_in_frame(a, cycle, frame) == is_in_frame(b, cycle, frame) }
 
   for turn in 0..cycle {

@@ -1,0 +1,112 @@
+// Fits a new list of readings into a layout that's in orbit, so that stations which still have an
+// old table show no wrong value.
+import ./filling { Request, Turns }
+import ./layouts { Fault, Layout, Period, Slot, have_same_turns, recurs_in_time }
+import ./planner
+import ./readings { Name, Reading }
+
+pub data NoRoom { names: List<Name> }
+
+NoRoom is Shown {
+  fn text(self) -> Text {
+    "found too little room for the readings that need places: {@names.join(", ")}"
+  }
+}
+
+// Every row of the earlier table is still a row of the later one, or else its place is retired.
+pub spec fn is_safe_for(later: Layout, earlier: Layout) -> Bool {
+  later.frame_bits == earlier.frame_bits
+    and later.cycle == earlier.cycle
+    and every row in earlier.slots {
+      later.retired.has(row) or any slot in later.slots { slot.has_same_row(row) }
+    }
+}
+
+pub fn revise(base: Layout, wanted: [Reading], reclaim: Bool) -> Layout {
+  // No reading is left out, and none has its requirements eased to make it fit.
+  claim if succeeds { planner.is_for(result.slots, wanted) }
+  claim if succeeds { is_safe_for(result, base) }
+  claim if succeeds and not reclaim {
+    every place in base.retired { result.retired.has(place) }
+  }
+
+  check_names(wanted)
+  (kept, requests) = sort_out(base, wanted)
+  var places = Map.of(kept, slot => (slot.reading.name, slot))
+
+  // Each of the base's slots is either kept or retired now, so none of their bits is free.
+  still_retired: List<Slot> = if reclaim { [] } else { base.retired }
+  found = filling.fill(requests, base.slots + still_retired, base.frame_bits, base.cycle)
+    else fail NoRoom {
+      names: wanted.map(reading => reading.name).filter(name => not places.has(name)),
+    }
+
+  for slot in found { places[slot.reading.name] = slot }
+  slots = wanted.map(reading => Slot { ..places[reading.name], reading })
+  vacated = base.slots.filter(row => not slots.any(slot => slot.has_same_row(row)))
+  Layout.checked(base.frame_bits, base.cycle, slots, still_retired + vacated) catch fault {
+    panic("the revision broke a rule: {fault}")
+  }
+}
+
+fn check_names(wanted: [Reading]) {
+  var seen = Set<Name>()
+  for reading in wanted {
+    if seen.has(reading.name) { fail Fault.repeated(reading.name) }
+    seen.add(reading.name)
+  }
+}
+
+// Returns the slots of the readings that are kept, and requests for all the others.
+fn sort_out(base: Layout, wanted: [Reading]) -> (List<Slot>, List<Request>) {
+  // A reading outside any group is treated as a group of its own.
+  groups = wanted.group_by(reading => (reading.group is none, reading.group else reading.name))
+  old_slots = Map.of(base.slots, slot => (slot.reading.name, slot))
+  var kept = List<Slot>(), requests = List<Request>()
+  for _, members in groups {
+    staying =
+      members.filter_map(reading => stay(try old_slots.get(reading.name), reading, base.cycle))
+    leader = staying.first_where(slot => {
+      members.all(reading => recurs_in_time(Slot { ..slot, reading }, base.cycle))
+    })
+
+    in_step = staying.filter(slot => {
+      leader is some(first) and have_same_turns(slot, first, base.cycle)
+    })
+
+    others = members.filter(reading => not in_step.any(slot => slot.reading.name == reading.name))
+    turns = leader.map(slot => Turns { period: slot.period, phase: slot.phase })
+    kept.extend(in_step)
+    if not others.is_empty() { requests.push(Request { readings: others, turns }) }
+  }
+
+  (kept, requests)
+}
+
+// Returns the reading in its old place, if it can stay there.
+fn stay(old_slot: Slot, reading: Reading, cycle: Period) -> Slot? {
+  slot = Slot { ..old_slot, reading }
+  if slot.has_same_row(old_slot) and recurs_in_time(slot, cycle) { slot } else { none }
+}
+
+// A CSV row for each reading, with what became of it.
+pub fn report(base: Layout, revised: Layout) -> Text {
+  old_slots = Map.of(base.slots, slot => (slot.reading.name, slot))
+  var csv = "reading,change\n"
+  for slot in revised.slots {
+    change = match old_slots.get(slot.reading.name) {
+      some(old_slot) if slot.has_same_row(old_slot) => "kept"
+      some(_) => "moved"
+      none => "added"
+    }
+
+    csv.add("{slot.reading.name},{change}\n")
+  }
+
+  names = Set.of(revised.slots.map(slot => slot.reading.name))
+  for slot in base.slots {
+    if not names.has(slot.reading.name) { csv.add("{slot.reading.name},dropped\n") }
+  }
+
+  csv
+}
