@@ -4,12 +4,16 @@ import ./layouts { Layout, Slot, is_in_frame }
 import ./legacy { Decoded, Field, Legacy, Row, Table }
 import ./readings { Reading }
 
-pub type Mismatch = misread(frame_number: Size) | other_bytes(frame_number: Size)
+pub type Mismatch =
+  | misread(frame_number: Size)
+  | misread_by_old_station(frame_number: Size)
+  | other_bytes(frame_number: Size)
 
 Mismatch is Shown {
   fn text(self) -> Text {
     match self {
       :misread(number) => "the old decoder didn't read back what was put in frame {number}"
+      :misread_by_old_station(number) => "a station with the old table would misread frame {number}"
       :other_bytes(number) => "the old encoder gives other bytes for frame {number}"
     }
   }
@@ -130,16 +134,77 @@ fn meaning(layout: Layout, frame_number: Size, sample: [Int]) -> Decoded {
   var fields = List<Field>()
   for row, slot in layout.slots {
     if not slot.is_due(turn) { continue }
-    value: legacy.Value = if slot.reading.allows(sample[row]) {
-      :good(sample[row])
-    } else {
-      :out_of_range
-    }
-
-    fields.push(Field { row, value })
+    fields.push(Field { row, value: arrival(slot.reading, sample[row]) })
   }
 
   Decoded { turn, fields }
+}
+
+fn arrival(reading: Reading, value: Int) -> legacy.Value {
+  if reading.allows(value) { :good(value) } else { :out_of_range }
+}
+
+// An old table's row shows its reading as it was sent if it's kept, and otherwise the flag.
+spec fn is_shown_for(shown: legacy.Value, row: Slot, revised: Layout, sample: [Int]) -> Bool {
+  if any slot in revised.slots { slot.has_same_row(row) } {
+    any i, slot in revised.slots {
+      slot.has_same_row(row)
+        and sample.get(i) is some(value)
+        and arrives_as(shown, slot.reading, value)
+    }
+  } else {
+    shown == :out_of_range
+  }
+}
+
+// A station with the base's table has the frame's turn, and shows just its rows that are due.
+spec fn is_heard_by_old_station(
+  heard: Decoded,
+  base: Layout,
+  revised: Layout,
+  frame_number: Int,
+  sample: [Int],
+) -> Bool {
+  heard.turn == frame_number % base.cycle
+    and every field in heard.fields {
+      base.slots.get(field.row) is some(slot)
+        and is_in_frame(slot, base.cycle, frame_number)
+        and is_shown_for(field.value, slot, revised, sample)
+    }
+    and every row, slot in base.slots {
+      if is_in_frame(slot, base.cycle, frame_number) {
+        any field in heard.fields { field.row == row }
+      }
+    }
+}
+
+// Fails unless the old decoder, with the base's table, reads the revised frames as it should.
+pub fn check_old_station(base: Layout, revised: Layout, samples: [Sample], run: [Frame]) {
+  claim if succeeds {
+    any Legacy.decode(given, sent) returned heard {
+      is_table_of(given, base)
+        and sent == run
+        and heard.size >= samples.size
+        and every i, sample in samples {
+          is_heard_by_old_station(heard[i], base, revised, i, sample)
+        }
+    }
+  }
+
+  kept_as = base.slots.map(row => revised.slots.find_where(slot => slot.has_same_row(row)))
+  decoded = Legacy.decode(old_table(base), run)
+  for number, sample in samples {
+    turn = number % base.cycle
+    var fields = List<Field>()
+    for row, slot in base.slots {
+      if not slot.is_due(turn) { continue }
+      value = kept_as[row].map(i => arrival(slot.reading, sample[i])) else :out_of_range
+      fields.push(Field { row, value })
+    }
+
+    expected = Decoded { turn, fields }
+    if decoded.get(number) != expected { fail Mismatch.misread_by_old_station(number) }
+  }
 }
 
 // The old encoder was given this sample as this frame, and returned these bytes.

@@ -66,3 +66,38 @@ test "any misreading is noticed in any frame, which is named by its number" {
   Legacy.decode.answer_next(decoded)
   expect verified_frames(layout, values, 1001) fails Mismatch.misread(1001 + at)
 }
+
+// The hand-made layout in reverse order, with its first reading retired.
+fn without_mode() -> Layout {
+  hand = hand_layout()
+  Layout.checked(hand.frame_bits, hand.cycle, hand.slots[1..].reversed(), [hand.slots[0]])
+}
+
+test "an old station has to show a dropped reading as flagged, and zeros won't do" {
+  revised = without_mode()
+  values = samples.generate(revised)
+  check_old_station(hand_layout(), revised, values, frames.encode_all(revised, values))
+
+  forgetful = Layout.checked(revised.frame_bits, revised.cycle, revised.slots)
+  sent = frames.encode_all(forgetful, values)
+  expect check_old_station(hand_layout(), forgetful, values, sent) fails :misread_by_old_station(0)
+}
+
+test "any misreading by an old station is noticed in any frame" {
+  base = hand_layout()
+  revised = without_mode()
+  at = each(0, 6, 47)
+  values = List.filled(48, revised.slots.map(slot => slot.reading.low))
+  sent = frames.encode_all(revised, values)
+  var decoded = Legacy.decode(old_table(base), sent)
+  match each(Misreading.all) {
+    :wrong_turn => decoded[at].turn += 1
+    :wrong_value => decoded[at].fields[1].value = :out_of_range
+    :lost_field => _ = decoded[at].fields.pop()
+    :extra_field => decoded[at].fields.push(Field { row: 0, value: :good(0) })
+    :lost_frames => decoded.truncate(at)
+  }
+
+  Legacy.decode.answer_next(decoded)
+  expect check_old_station(base, revised, values, sent) fails :misread_by_old_station(at)
+}

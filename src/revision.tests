@@ -1,4 +1,8 @@
 import random
+import ./cross_check
+import ./frames
+import ./legacy { Legacy }
+import ./samples
 
 fn nibble(name: Name, interval: Int, group: Name? = none) -> Reading {
   Reading { name, width: 4, interval, low: 0, high: 9, group }
@@ -169,5 +173,33 @@ test "over a series of revisions, what's kept and what's retired follow the mode
     vacated = base.slots.filter(slot => not kept.has(slot.reading.name))
     expect revised.retired == if reclaim { vacated } else { base.retired + vacated }
     base = revised
+  }
+}
+
+// This goes by names alone, as someone at the station would.
+fn shows_no_wrong_value(station: Layout, flying: Layout) -> Bool {
+  values = samples.generate(flying)
+  heard = Legacy.decode(cross_check.old_table(station), frames.encode_all(flying, values))
+  for number, sample in values {
+    for field in heard[number].fields {
+      if field.value is :out_of_range { continue }
+      name = station.slots[field.row].reading.name
+      column = flying.slots.find_where(slot => slot.reading.name == name) else return false
+      if field.value != :good(sample[column]) { return false }
+    }
+  }
+
+  true
+}
+
+test "the old decoder shows no wrong value with any table since the last reclaiming" (seed: u64) {
+  var rng = random.new(seed)
+  var flying = first_layout(edit rng), stations = List<Layout>()
+  for _ in 0..8 {
+    reclaim = rng.below(4) == 0
+    revised = revise(flying, next_list(edit rng, flying), reclaim) catch NoRoom(_) { continue }
+    if reclaim { stations.clear() }
+    stations.push(replace(edit flying, revised))
+    expect stations.all(station => shows_no_wrong_value(station, flying))
   }
 }
