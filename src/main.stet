@@ -5,17 +5,19 @@ import file_trees
 import io
 import system
 import ./cross_check
-import ./frames { Sample }
+import ./frames { Frame, Sample }
 import ./ground
 import ./layout_text
 import ./layouts { FrameBits, Layout, max_frame_bits }
 import ./planner
 import ./readings { Reading }
+import ./revision
 import ./samples
 
 // Shares a beacon frame's bits among fast and slow readings.
 type Command =
   | plan(readings: cli.File, Plan)  // assign bits and turns, and write the layout and sample frames
+  | revise(layout: cli.File, readings: cli.File, Revise)  // fit a new list into a layout in orbit
   | encode(layout: cli.File, samples: cli.File, Encode)  // print a frame for each row of samples
   | decode(layout: cli.File, frames: cli.File)  // print what the old decoder reads in frames
   | table(layout: cli.File)  // print a layout's table for the ground station
@@ -26,12 +28,18 @@ data Plan {
   out: cli.File,          // a new folder for the results
 }
 
+data Revise {
+  out: cli.File,  // a new folder for the results
+  reclaim: Bool,  // free the places that LAYOUT has retired, once every station has its table
+}
+
 data Encode {
   first_frame: u32 = 0,  // the number of the first row's frame, to carry on from an earlier file
 }
 
 Command is cli.Cli
 Plan is cli.Cli { out as "--out FOLDER" }
+Revise is cli.Cli { out as "--out FOLDER" }
 
 // Each command prints only what its own function returned, so the claims on those functions are
 // about what the user gets.
@@ -45,18 +53,20 @@ claim before io.write_stdout(text) {
 claim before io.write_stdout(_) {
   any cli.read<Command>(_, _, _, _, _) returned command {
     match command {
-      :encode(file, _, _) | :decode(file, _) => every layout_text.from_json returned layout {
-        agrees_with_saved_table(file, layout)
-      }
+      :encode(file, _, _)
+        | :decode(file, _)
+        | :revise(file, _, _) => every layout_text.from_json returned layout {
+          agrees_with_saved_table(file, layout)
+        }
       :plan(_, _) | :compare(_) => layout_text.from_json never called
       :table(_) => true
     }
   }
 }
 
-// Only `plan` writes files.
+// Only `plan` and `revise` write files.
 claim never uses files except [io.read, io.read_text, io.stat_no_follow, save_new_folder]
-claim never uses save_new_folder except [plan]
+claim never uses save_new_folder except [plan, revise]
 
 // A command reads only its own inputs, which the limits in package.stet can't say.
 claim before io.read(path, _) { is_input(path) }
@@ -68,7 +78,7 @@ spec fn is_input(path: Path) -> Bool {
     match command {
       :plan(file, _) | :table(file) | :compare(some(file)) => path == file.path()
       :compare(none) => false
-      :encode(layout, file, _) | :decode(layout, file) =>
+      :encode(layout, file, _) | :decode(layout, file) | :revise(layout, file, _) =>
         path == layout.path() or path == file.path() or saved_table_path(layout) returned some(path)
     }
   }
@@ -77,6 +87,7 @@ spec fn is_input(path: Path) -> Bool {
 spec fn is_output_of(command: Command, text: [u8]) -> Bool {
   match command {
     :plan(file, options) => plan(file, options) returned text
+    :revise(layout, file, options) => revise(layout, file, options) returned text
     :encode(layout, values, options) => encode(layout, values, options) returned text
     :decode(layout_file, log_file) => any ground.decode_log(layout, log) returned report {
       has_layout(layout_file, layout)
@@ -126,6 +137,20 @@ spec fn is_planned_from(file: cli.File, frame_bits: FrameBits, layout: Layout) -
   }
 }
 
+spec fn is_folder_of(
+  files: [(Str, Text)],
+  layout: Layout,
+  values: [Sample],
+  sent: [Frame],
+) -> Bool {
+  files == [
+    ("layout.json", layout_text.to_json(layout)),
+    ("layout.c", layout_text.to_c(layout)),
+    ("samples.csv", samples.to_csv(layout, values)),
+    ("frames.hex", frames.to_hex(sent)),
+  ]
+}
+
 fn plan(file: cli.File, options: Plan) -> Text {
   // Nothing is written unless both checks against the old code have passed, and what's written is
   // the layout and the frames that were checked.
@@ -136,32 +161,75 @@ fn plan(file: cli.File, options: Plan) -> Text {
         is_planned_from(file, options.frame_bits, layout)
           and samples.generate(layout) returned values
           and first_frame == 0
-          and files == [
-            ("layout.json", layout_text.to_json(layout)),
-            ("layout.c", layout_text.to_c(layout)),
-            ("samples.csv", samples.to_csv(layout, values)),
-            ("frames.hex", frames.to_hex(sent)),
-          ]
+          and is_folder_of(files, layout, values, sent)
       }
   }
 
   layout = load(file, text => layout_for(readings.parse(text), options.frame_bits))
-  for group in readings.lone_groups(layout.slots.map(slot => slot.reading)) {
-    io.print_error("beacon: warning: only one reading is in the group {group}")
-  }
+  warn_of_lone_groups(layout)
 
   values = samples.generate(layout)
   encoded = cross_check.verified_frames(layout, values)
   comparison = compare(none)
 
-  save_new_folder(options.out, [
+  save_new_folder(options.out, folder_files(layout, values, encoded))
+
+  "{layout_text.overview(layout)}\nThe old decoder read back all {encoded.size} sample frames.\n{comparison}"
+}
+
+spec fn is_revised_from(base: Layout, file: cli.File, reclaim: Bool, layout: Layout) -> Bool {
+  any readings.parse(text) returned wanted {
+    was_read(file, text) and revision.revise(base, wanted, reclaim) returned layout
+  }
+}
+
+fn revise(layout_file: cli.File, readings_file: cli.File, options: Revise) -> Text {
+  // As in `plan`, what's written is what was checked, and an old station has read it too.
+  claim before save_new_folder(folder, files) {
+    compare returned _
+      and folder == options.out
+      and any cross_check.check_old_station(base, layout, values, sent) returned _ {
+        has_layout(layout_file, base)
+          and agrees_with_saved_table(layout_file, base)
+          and is_revised_from(base, readings_file, options.reclaim, layout)
+          and samples.generate(layout) returned values
+          and cross_check.verified_frames(layout, values, 0) returned sent
+          and is_folder_of(files, layout, values, sent)
+      }
+  }
+
+  base = load(layout_file, layout_text.from_json)
+  check_saved_table(layout_file, base)
+  layout = load(readings_file, text => {
+    wanted = readings.parse(text)
+    if wanted.is_empty() { fail PlanError.no_readings }
+    revision.revise(base, wanted, options.reclaim)
+  })
+
+  warn_of_lone_groups(layout)
+
+  values = samples.generate(layout)
+  encoded = cross_check.verified_frames(layout, values)
+  cross_check.check_old_station(base, layout, values, encoded)
+  _ = compare(none)
+
+  save_new_folder(options.out, folder_files(layout, values, encoded))
+  revision.report(base, layout)
+}
+
+fn warn_of_lone_groups(layout: Layout) {
+  for group in readings.lone_groups(layout.slots.map(slot => slot.reading)) {
+    io.print_error("beacon: warning: only one reading is in the group {group}")
+  }
+}
+
+fn folder_files(layout: Layout, values: [Sample], encoded: [Frame]) -> List<(Str, Text)> {
+  [
     ("layout.json", layout_text.to_json(layout)),
     ("layout.c", layout_text.to_c(layout)),
     ("samples.csv", samples.to_csv(layout, values)),
     ("frames.hex", frames.to_hex(encoded)),
-  ])
-
-  "{layout_text.overview(layout)}\nThe old decoder read back all {encoded.size} sample frames.\n{comparison}"
+  ]
 }
 
 // The folder appears whole or not at all. It never replaces one, which may hold the layout in
@@ -310,10 +378,11 @@ fn run(command: Command) {
     io.write_stdout.calls.size == 1 and io.write_stdout never failed
   }
 
-  claim if succeeds and command is :plan(_, _) { save_new_folder returned _ }
+  claim if succeeds and command is :plan(_, _) | :revise(_, _, _) { save_new_folder returned _ }
 
   match command {
     :plan(file, options) => io.write_stdout(plan(file, options))
+    :revise(layout, file, options) => io.write_stdout(revise(layout, file, options))
     :encode(layout, values, options) => io.write_stdout(encode(layout, values, options))
     :decode(layout, log) => decode(layout, log)
     :table(layout) => io.write_stdout(ground_table(layout))

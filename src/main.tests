@@ -548,3 +548,149 @@ test "from the readings to the ground, over two files, all arrives in time, toge
     }
   })
 }
+
+const orbit_layout = """
+  \{"frame_bits": 16, "cycle": 2, "slots": [
+    \{"reading": \{"name": "mode", "width": 3, "interval": 1, "low": 0, "high": 5},
+      "offset": 1, "period": 1, "phase": 0},
+    \{"reading": \{"name": "volt", "width": 6, "interval": 2, "low": 0, "high": 60},
+      "offset": 4, "period": 2, "phase": 0},
+    \{"reading": \{"name": "amp", "width": 6, "interval": 2, "low": -30, "high": 30},
+      "offset": 10, "period": 2, "phase": 0},
+    \{"reading": \{"name": "temp", "width": 6, "interval": 2, "low": -20, "high": 40},
+      "offset": 4, "period": 2, "phase": 1}
+  ]}
+  """
+
+const dose_for_amp = header + "mode,3,1,0,5,\nvolt,6,2,0,60,\ndose,6,2,0,50,\ntemp,6,2,-20,40,\n"
+const revise_command = "revise a/layout.json readings.csv --out out"
+
+// The folder `a` has `orbit_layout` and its table, and readings.csv has the new list.
+fn in_orbit(new_list: Str, scene: fn()) {
+  with_tool(() => {
+    write_file("a/layout.json", orbit_layout)
+    write_file("a/layout.c", run_command("table a/layout.json").stdout)
+    write_file("readings.csv", new_list)
+    scene()
+  })
+}
+
+fn changes(rows: Str) -> CommandResult {
+  CommandResult { stdout: "reading,change\n{rows.replace(" ", "\n")}\n" }
+}
+
+test "a dropped reading's place carries ones, and can't be used until it's reclaimed"
+    with scenarios {
+  in_orbit(dose_for_amp, () => {
+    write_file("log.csv", "mode,volt,dose,temp\n1,37,9,-30\n2,38,10,15\n5,61,11,20\n")
+    expect run_command(revise_command)
+      == changes("mode,kept volt,kept dose,added temp,kept amp,dropped")
+    expect run_command("encode out/layout.json log.csv")
+      == CommandResult { stdout: "197f\na8ca\n5fff\n" }
+
+    write_file("colder.csv", dose_for_amp.replace("-20,40", "-40,20"))
+    expect run_command("revise out/layout.json colder.csv --out c")
+      == refusal("colder.csv: found too little room for the readings that need places: temp")
+    expect read_file("c/layout.json") is none
+
+    expect run_command("revise out/layout.json colder.csv --out c --reclaim")
+      == changes("mode,kept volt,kept dose,kept temp,moved")
+    expect run_command("encode c/layout.json log.csv")
+      == CommandResult { stdout: "194a\nafca\n5ffc\n" }
+  })
+}
+
+test "a new group takes the turns of its first member" with scenarios {
+  new_list = header + "mode,3,1,0,5,\ntemp,6,2,-20,40,cell\nvolt,6,2,0,60,cell\namp,6,9,-30,30,\n"
+  in_orbit(new_list, () => {
+    expect run_command(revise_command) == changes("mode,kept temp,kept volt,moved amp,kept")
+    write_file("log.csv", "mode,temp,volt,amp\n3,0,37,-5\n4,21,36,7\n")
+    expect run_command("encode out/layout.json log.csv") == CommandResult { stdout: "3fd9\nca64\n" }
+  })
+}
+
+test "a shorter interval only moves a reading whose turns don't meet it" with scenarios {
+  old_readings = readings.parse(header + "a,3,4,0,6,\nb,3,4,0,6,\nc,3,4,0,6,\n")
+  base = Layout.checked(8, 4, [
+    layouts.Slot { reading: old_readings[0], offset: 2, period: 2, phase: 0 },
+    layouts.Slot { reading: old_readings[1], offset: 2, period: 4, phase: 1 },
+    layouts.Slot { reading: old_readings[2], offset: 5, period: 4, phase: 0 },
+  ])
+
+  with_tool(() => {
+    write_file("a/layout.json", layout_text.to_json(base))
+    write_file("readings.csv", header + "a,3,2,0,6,\nb,3,3,0,6,\nc,3,4,0,6,\n")
+    expect run_command(revise_command) == changes("a,kept b,moved c,kept")
+  })
+}
+
+test "the other commands accept a revised folder, and only the old one shows what was dropped"
+    with scenarios {
+  in_orbit(dose_for_amp, () => {
+    expect run_command(revise_command).exit_code == 0
+    expect saved("samples.csv").starts_with("mode,volt,dose,temp\n")
+    expect run_command("table out/layout.json") == CommandResult { stdout: saved("layout.c") }
+    expect run_command("encode out/layout.json out/samples.csv")
+      == CommandResult { stdout: saved("frames.hex") }
+
+    write_file("pass.hex", "197f\n")
+    stdout = "line,turn,reading,value\n1,0,mode,1\n1,0,volt,37\n"
+    expect run_command("decode out/layout.json pass.hex") == CommandResult { stdout }
+    expect run_command("decode a/layout.json pass.hex")
+      == CommandResult { stdout: stdout + "1,0,amp,out_of_range\n" }
+  })
+}
+
+test "every command refuses a hand edit that uses retired bits" with scenarios {
+  command = each("table f.json", "encode f.json x", "decode f.json x", "revise f.json x --out c")
+  in_orbit(header + "mode,3,1,0,5,\n", () => {
+    expect run_command(revise_command).exit_code == 0
+    write_file("f.json", saved("layout.json").replace(`"width": 3`, `"width": 4`))
+    expect run_command(command) == refusal("f.json: mode uses a bit of the retired place of volt")
+  })
+}
+
+test "revise checks the layout, then its saved table, and then the readings" with scenarios {
+  in_orbit(header, () => {
+    expect run_command(revise_command) == refusal("readings.csv: there are no readings")
+    write_file("a/layout.c", "")
+    expect run_command(revise_command) == stale_table("a/layout.c")
+    write_file("a/layout.json", orbit_layout.replace(`"amp"`, `"volt"`))
+    expect run_command(revise_command) == refusal("a/layout.json: two readings are named volt")
+  })
+}
+
+test "revise refuses a wrong list just as plan does" with scenarios {
+  rows = each("a,2,1,0,1,\na,2,1,0,1,\n", "a,2,1,0,3,\n", "a,2,0,0,1,\n", "a b,2,1,0,1,\n", "a,2\n")
+  in_orbit(header + rows, () => {
+    outcome = run_command(revise_command)
+    expect outcome.exit_code == 1 and outcome == run_command(plan_command)
+  })
+}
+
+test "revise warns of a misspelled group on standard error" with scenarios {
+  in_orbit(header + "temp,6,2,-20,40,cel\n", () => {
+    expect run_command(revise_command) == CommandResult {
+      ..changes("temp,kept mode,dropped volt,dropped amp,dropped"),
+      stderr: "beacon: warning: only one reading is in the group cel\n",
+    }
+  })
+}
+
+test "revise never replaces the layout that's in orbit" with scenarios {
+  in_orbit(dose_for_amp, () => {
+    expect run_command("revise a/layout.json readings.csv --out a")
+      == refusal("a: it already exists")
+    expect read_file("a/layout.json") == orbit_layout
+  })
+}
+
+test "whatever fails, a revised folder is whole or missing" with scenarios {
+  in_orbit(dose_for_amp, () => check_all_or_nothing(revise_command))
+}
+
+test "a revision and a plan for one folder don't mix their files" with scenarios {
+  in_orbit(dose_for_amp, () => {
+    check_concurrent(revise_command, "plan readings.csv --frame-bits 32 --out out")
+  })
+}
