@@ -8,22 +8,26 @@ build_station() {
     "$project/test/station.c" "$project/legacy/decoder.c" "$1"
 }
 
-# Plans the readings $1 in $2 bits into the folder $3, and tries each file that's written.
+# Tries each file in the folder $1.
+try_folder() {
+  "$PROGRAM" encode "$1/layout.json" "$1/samples.csv" > encoded
+  cmp encoded "$1/frames.hex"
+
+  "$PROGRAM" table "$1/layout.json" > table
+  cmp table "$1/layout.c"
+
+  build_station "$1/layout.c"
+  ./station < "$1/frames.hex" > heard
+  "$PROGRAM" decode "$1/layout.json" "$1/frames.hex" > decoded
+  cmp heard decoded
+}
+
+# Plans the readings $1 in $2 bits into the folder $3, and tries that.
 plan_and_try() {
   "$PROGRAM" plan "$1" --frame-bits "$2" --out "$3" > report
   grep -q 'The old decoder read back all' report
   grep -q 'both encoders gave the same bytes' report
-
-  "$PROGRAM" encode "$3/layout.json" "$3/samples.csv" > encoded
-  cmp encoded "$3/frames.hex"
-
-  "$PROGRAM" table "$3/layout.json" > table
-  cmp table "$3/layout.c"
-
-  build_station "$3/layout.c"
-  ./station < "$3/frames.hex" > heard
-  "$PROGRAM" decode "$3/layout.json" "$3/frames.hex" > decoded
-  cmp heard decoded
+  try_folder "$3"
 }
 
 plan_and_try "$project/examples/readings.csv" 64 flight
@@ -40,6 +44,15 @@ cmp heard decoded
 # The same readings always give the same files.
 "$PROGRAM" plan "$project/examples/readings.csv" --frame-bits 64 --out again > /dev/null
 diff -r flight again
+
+# Once a sensor is dropped, a station that wasn't rebuilt shows it as flagged, and the rest as before.
+grep -v '^temp_camera,' "$project/examples/readings.csv" > fewer.csv
+"$PROGRAM" revise flight/layout.json fewer.csv --out revised > report
+test "$(grep -c ',kept$' report)" = 22
+try_folder revised
+build_station flight/layout.c
+./station < flight/frames.hex | sed 's/,temp_camera,.*/,temp_camera,out_of_range/' > expected
+"$PROGRAM" encode revised/layout.json flight/samples.csv | ./station | cmp - expected
 
 # Expects encode to refuse the folder `edited`, with $1 in its message.
 expect_refusal() {
@@ -77,3 +90,21 @@ expect_refusal 'no such file'
 } > large.csv
 plan_and_try large.csv 2048 large
 grep -q 'A cycle is 256 frames' report
+
+# Half of the slow ones are dropped. New ones need every bit of their places, so those have to be
+# reclaimed.
+grep -v '^slow[0-9]*[13579],' large.csv > half.csv
+"$PROGRAM" revise large/layout.json half.csv --out half > /dev/null
+{ cat half.csv; seq 512 | sed 's/.*/new&,32,256,0,9,/'; } > refilled.csv
+status=0
+"$PROGRAM" revise half/layout.json refilled.csv --out refilled 2> message || status=$?
+test "$status" = 1
+test ! -e refilled
+grep -q 'need places: new1, .*, new512$' message
+"$PROGRAM" revise half/layout.json refilled.csv --out refilled --reclaim > report
+test "$(grep -c ',added$' report)" = 512
+try_folder refilled
+
+# The same revision always gives the same files.
+"$PROGRAM" revise half/layout.json refilled.csv --out refilled_again --reclaim > /dev/null
+diff -r refilled refilled_again
