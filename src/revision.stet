@@ -66,10 +66,9 @@ fn sort_out(base: Layout, wanted: [Reading]) -> (List<Slot>, List<Request>) {
   for _, members in groups {
     staying =
       members.filter_map(reading => stay(try old_slots.get(reading.name), reading, base.cycle))
-    leader = staying.first_where(slot => {
-      members.all(reading => recurs_in_time(Slot { ..slot, reading }, base.cycle))
-    })
-
+    urgent = members.min_by(reading => reading.interval) else panic("a group has a member")
+    leader =
+      staying.first_where(slot => recurs_in_time(Slot { ..slot, reading: urgent }, base.cycle))
     in_step = staying.filter(slot => {
       leader is some(first) and have_same_turns(slot, first, base.cycle)
     })
