@@ -191,20 +191,50 @@ pub fn check_old_station(base: Layout, revised: Layout, samples: [Sample], run: 
     }
   }
 
-  kept_as = base.slots.map(row => revised.slots.find_where(slot => slot.has_same_row(row)))
+  kept_as = kept_rows(base, revised)
   decoded = Legacy.decode(old_table(base), run)
   for number, sample in samples {
-    turn = number % base.cycle
-    var fields = List<Field>()
-    for row, slot in base.slots {
-      if not slot.is_due(turn) { continue }
-      value = kept_as[row].map(i => arrival(slot.reading, sample[i])) else :out_of_range
-      fields.push(Field { row, value })
-    }
-
-    expected = Decoded { turn, fields }
+    expected = meaning_to_old_station(base, revised, kept_as, number, sample)
     if decoded.get(number) != expected { fail Mismatch.misread_by_old_station(number) }
   }
+}
+
+// For each of the base's rows, `kept_as` has the revised slot with that row, if there is one.
+spec fn lists_kept_rows(kept_as: [Size?], base: Layout, revised: Layout) -> Bool {
+  kept_as.size == base.slots.size and every i, row in base.slots {
+    match kept_as[i] {
+      some(at) => at < revised.slots.size and revised.slots[at].has_same_row(row)
+      none => every slot in revised.slots { not slot.has_same_row(row) }
+    }
+  }
+}
+
+fn kept_rows(base: Layout, revised: Layout) -> List<Size?> {
+  claim lists_kept_rows(result, base, revised)
+
+  base.slots.map(row => revised.slots.find_where(slot => slot.has_same_row(row)))
+}
+
+fn meaning_to_old_station(
+  base: Layout,
+  revised: Layout,
+  kept_as: [Size?],
+  frame_number: Size,
+  sample: [Int],
+) -> Decoded {
+  proved require lists_kept_rows(kept_as, base, revised)
+  claim is_heard_by_old_station(result, base, revised, frame_number, sample)
+
+  turn = frame_number % base.cycle
+  var fields = List<Field>()
+  for row, slot in base.slots {
+    if not slot.is_due(turn) { continue }
+    value = kept_as[row].map(i => arrival(slot.reading, sample[i])) else :out_of_range
+    prove is_shown_for(value, slot, revised, sample)
+    fields.push(Field { row, value })
+  }
+
+  Decoded { turn, fields }
 }
 
 // The old encoder was given this sample as this frame, and returned these bytes.

@@ -14,7 +14,7 @@ spec fn bit_at(frame: [u8], at: Int) -> Bool {
   0 <= at < frame.size * 8 and has_bit(frame[at / 8], 7 - at % 8)
 }
 
-spec fn holds(frame: [u8], offset: Int, width: Int, code: u64) -> Bool {
+pub spec fn holds(frame: [u8], offset: Int, width: Int, code: u64) -> Bool {
   every at in offset..offset + width { bit_at(frame, at) == has_bit(code, offset + width - 1 - at) }
 }
 
@@ -28,7 +28,7 @@ spec fn is_otherwise_zero(frame: [u8], layout: Layout, frame_number: Int) -> Boo
   }
 }
 
-spec fn is_flagged(frame: [u8], slot: Slot) -> Bool {
+pub spec fn is_flagged(frame: [u8], slot: Slot) -> Bool {
   holds(frame, slot.offset, slot.reading.width, u64((1 << slot.reading.width) - 1))
 }
 

@@ -198,6 +198,10 @@ fn revise(layout_file: cli.File, readings_file: cli.File, options: Revise) -> Te
       }
   }
 
+  claim if succeeds {
+    any revision.revise(base, _, _) returned layout { result == revision.report(base, layout) }
+  }
+
   base = load(layout_file, layout_text.from_json)
   check_saved_table(layout_file, base)
   layout = load(readings_file, text => {

@@ -1,6 +1,7 @@
 // Fits a new list of readings into a layout that's in orbit, so that stations which still have an
 // old table show no wrong value.
 import ./filling { Request, Turns }
+import ./frames { holds, is_encoding, is_flagged }
 import ./layouts { Fault, Layout, Period, Slot, have_same_turns, recurs_in_time }
 import ./planner
 import ./readings { Name, Reading }
@@ -18,17 +19,44 @@ pub spec fn is_safe_for(later: Layout, earlier: Layout) -> Bool {
   later.frame_bits == earlier.frame_bits
     and later.cycle == earlier.cycle
     and every row in earlier.slots {
-      later.retired.has(row) or any slot in later.slots { slot.has_same_row(row) }
+      any slot in later.slots { slot.has_same_row(row) }
+        or any place in later.retired { place.has_same_row(row) }
     }
+}
+
+// Wherever a station with the earlier table looks in a later frame, it finds the flag, or else that
+// frame's value of the reading with the same name, coded by the station's own range.
+pub proof fn no_wrong_value(
+  later: Layout,
+  earlier: Layout,
+  frame: [u8],
+  frame_number: Size,
+  sample: [Int],
+  row: Slot,
+) {
+  require is_safe_for(later, earlier), is_encoding(frame, later, frame_number, sample)
+  require earlier.slots.has(row), layouts.is_in_frame(row, earlier.cycle, frame_number)
+  claim is_flagged(frame, row) or any i, slot in later.slots {
+    slot.reading.name == row.reading.name
+      and holds(frame, row.offset, row.reading.width, row.reading.code(sample[i]))
+  }
+}
+
+pub spec fn remembers(later: Layout, earlier: Layout) -> Bool {
+  every place in earlier.retired { later.retired.has(place) }
+}
+
+// A table that was safe stays safe, and so it does across any number of revisions.
+pub proof fn stays_safe(earlier: Layout, base: Layout, revised: Layout) {
+  require is_safe_for(base, earlier), is_safe_for(revised, base), remembers(revised, base)
+  claim is_safe_for(revised, earlier)
 }
 
 pub fn revise(base: Layout, wanted: [Reading], reclaim: Bool) -> Layout {
   // No reading is left out, and none has its requirements eased to make it fit.
   claim if succeeds { planner.is_for(result.slots, wanted) }
   claim if succeeds { is_safe_for(result, base) }
-  claim if succeeds and not reclaim {
-    every place in base.retired { result.retired.has(place) }
-  }
+  claim if succeeds and not reclaim { remembers(result, base) }
 
   check_names(wanted)
   (kept, requests) = sort_out(base, wanted)

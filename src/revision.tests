@@ -1,6 +1,5 @@
 import random
 import ./cross_check
-import ./frames
 import ./legacy { Legacy }
 import ./samples
 
