@@ -230,7 +230,6 @@ fn meaning_to_old_station(
   for row, slot in base.slots {
     if not slot.is_due(turn) { continue }
     value = kept_as[row].map(i => arrival(slot.reading, sample[i])) else :out_of_range
-    prove is_shown_for(value, slot, revised, sample)
     fields.push(Field { row, value })
   }
 

@@ -239,6 +239,7 @@ fn is_due_in_time(slot: Slot, cycle: Period, start: Turn) -> Bool {
 
   // To wait for longer than a cycle only brings the same turns again.
   prove every wait in 0..slot.reading.interval { not is_in_frame(slot, cycle, start + wait) } by {
+    // Whole cycles can be taken off the wait.
     prove (start + wait) % cycle == (start + wait % cycle) % cycle
     prove not is_in_frame(slot, cycle, start + wait % cycle)
   }
