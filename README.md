@@ -26,13 +26,32 @@ It assigns bits and turns, decodes sample frames with the old decoder, and does 
 - layout.c, the same table for the ground station to link with legacy/decoder.c
 - samples.csv and frames.hex, in which every reading sends both ends of its range, and values beyond them
 
+**revise** fits a whole new list of readings into a layout that's already in orbit, so that ground stations can be rebuilt one at a time. To drop a failed sensor:
+
+    grep -v '^temp_camera,' examples/readings.csv > tmp/readings.csv
+    tmp/beacon revise tmp/flight/layout.json tmp/readings.csv --out tmp/revised
+
+It writes a folder as `plan` does, and prints whether each reading was `kept`, `moved`, `added` or `dropped`:
+
+    reading,change
+    mode,kept
+    ...
+    photos,kept
+    temp_camera,dropped
+
+- The frame size and the cycle stay. A reading keeps its place if its name, width and range are unchanged, and its turns meet its new interval. A group takes the turns of its first such member that suit all its members, and those in other turns move.
+- The old place of a moved or dropped reading is *retired*. Frames carry all ones there, so an old station shows `out_of_range`. **It can't tell a retired reading from one that's out of range.**
+- layout.json remembers the retired places, through later revisions too, and an edit that puts a reading on one is refused. Don't delete or change them by hand, since `beacon` can't notice that.
+- New places come only from free bits. If it can't place every reading, it writes nothing, and names those that need places.
+- Once every station has the table of the layout that you're revising, `--reclaim` frees the places that were already retired in it. **After that, a table older than that layout's may show wrong values.**
+
 **encode** takes a CSV file with a column for each reading, and prints a frame in hex for each row. To carry on after an earlier file of 100 rows, add `--first-frame 100`. Otherwise the cycle starts again, and a slow reading may be late. A file with a missing value is refused, and with just one column, that includes an empty line between the header and the last value.
 
 **decode** prints what the old decoder reads in such frames. A frame doesn't say which layout it was written with, so with any other layout it can show wrong values and no error.
 
 **table** prints a layout's ground table, in the text that `plan` saves as layout.c. After editing f/layout.json by hand, run `beacon table f/layout.json > f/layout.c`, and rebuild the ground station.
 
-A layout's *saved table* is the file at the same path, with `.c` in place of the final `.json`. `encode` and `decode` print nothing and fail if it can't be read, or if its text isn't what `table` would print, with CRLF counted as LF. That check has two limits:
+A layout's *saved table* is the file at the same path, with `.c` in place of the final `.json`. `encode`, `decode` and `revise` print nothing and fail if it can't be read, or if its text isn't what `table` would print, with CRLF counted as LF. That check has two limits:
 - If there's no such file, or the layout's name doesn't end in `.json`, they go on without it.
 - `beacon` can't know which table a station was built with. Rebuilding it is up to you.
 
@@ -41,26 +60,30 @@ A layout's *saved table* is the file at the same path, with `.c` in place of the
 The exit code is 1 if the work couldn't be done, and 2 for a wrong command line.
 
 ## How sure it is
-**Checked on every run.** Every layout, whether it's planned, read from a file or hand-made, has to pass one check before it's used. It's proved that a layout passes exactly if all of these hold:
+**Checked on every run.** Every layout, whether it's planned, revised, read from a file or hand-made, has to pass one check before it's used. It's proved that a layout passes exactly if all of these hold:
 - Its counter fits the frame. No two readings share a bit in the same frame, and none lies on the counter or past the frame's end.
 - Every reading recurs within its interval, including across the cycle's end.
 - The readings of a group are in just the same frames.
 - No two readings have the same name.
+- Each retired place lies between the counter and the frame's end, and shares no bit in the same frame with a reading or another retired place.
 
 The old C code is consulted on every run too, with a table that's made from the layout in use, and not with a saved layout.c. Nothing is proved of that code, but it's proved that these checks are made in full:
-- `plan` saves and `encode` prints no frame until the old decoder has read back all of them, with each value that's due either exact or flagged.
-- `compare` only reports agreement if the old encoder gave our bytes for every sample, and in every turn of the hand-made cycle. `plan` saves nothing until `compare` has passed.
+- `plan` and `revise` save, and `encode` prints, no frame until the old decoder has read back all of them, with each value that's due either exact or flagged.
+- `revise` saves nothing until the old decoder has also read its sample frames with the earlier layout's table, and shown each kept reading as it was sent, and all others as flagged.
+- `compare` only reports agreement if the old encoder gave our bytes for every sample, and in every turn of the hand-made cycle. `plan` and `revise` save nothing until `compare` has passed.
 
 **Proved.**
 - A value gets the out-of-range flag exactly when it's out of range. Any other is coded exactly, and no code is too wide for its field, so nothing wraps.
-- An encoded frame holds its turn, and the code of every reading that's due, all from that frame's own sample. Its other bits are zero.
+- An encoded frame holds its turn, and the code of every reading that's due, all from that frame's own sample. Each retired place that's due is all ones. Its other bits are zero.
 - `encode` prints a line of hex for each row that it read, in order, and counts the frames on from `--first-frame`.
 - Wherever the ground starts to listen in such a run, each reading comes within its interval, if the radio loses no frame. That holds across two files too, if the second one's `--first-frame` carries on from the first. Giving the right number is up to you.
 - A planned layout has the frame size that was asked for, and all the readings that were read from the file, with their requirements unchanged.
-- `plan` hands on for saving just the layout, samples and frames that it checked, and no other command writes a file.
-- `encode` and `decode` print nothing from a layout that has a saved table, unless they've read that table and it's what `table` would print. Which names have a saved table, and at what path, is only tested.
+- A revised layout has the earlier one's frame size and cycle, and all the readings of the new list, in order and with their requirements unchanged.
+- Wherever the earlier layout's table looks in a revised frame, it finds the flag, or that frame's value of the same reading, coded as that table expects. So does any older table, across any number of revisions with no `--reclaim` or hand edit.
+- `plan` and `revise` hand on for saving just the layout, samples and frames that they checked, and no other command writes a file.
+- `encode`, `decode` and `revise` print and save nothing from a layout that has a saved table, unless they've read that table and it's what `table` would print. Which names have a saved table, and at what path, is only tested.
 - `table` prints the same text for a layout as `plan` hands on for layout.c.
-- Apart from saving `plan`'s folder, a command only looks at the files on its command line and, for `encode` and `decode`, the saved table.
+- Apart from saving its folder, a command only looks at the files on its command line and, for `encode`, `decode` and `revise`, the saved table.
 - Every field of a layout goes into layout.json's writer, and comes from its reader, unchanged.
 - `decode` fails if it reported a problem.
 
@@ -68,6 +91,8 @@ The proofs start from what the CSV and JSON readers return, and stop at the text
 
 **Only tested.**
 - That the planner finds a layout, takes the shortest cycle that it can, and names a frame size that works. The search is bounded, so it can miss a layout that would nearly fill the frame, and the size that it names may not be the smallest. On four readings, its packing is compared with an exhaustive search. On twelve, a try may only give up at a reading that has no free place left. It also has to fill frames that are made of two bands, at any two rates up to 7.
+- Which readings `revise` keeps, that it retires nothing more than it should, and what `--reclaim` frees. Series of generated revisions are compared with a plain model, and the old decoder reads their frames with every table since the last `--reclaim`.
+- That `revise` finds places. If just one reading needs a place, it finds one if there is one: in its group's turns, or else at the longest period that divides the cycle and will do. With more, the search is bounded, and can miss places that exist. It's compared with an exhaustive search on one reading, and on four.
 - The C code and its glue, and that the two encoders agree beyond the samples of a run. They're compared on every value in range, in every turn, of each hand-made reading but uptime_s, which is sampled.
 - That a matching saved table is accepted, and that the table's text changes with every edit that the ground has to know of.
 - That the generated samples reach both ends of every range.
