@@ -15,7 +15,9 @@ None.
 9. `compare` only reports agreement once every turn of the hand-made cycle has been compared.
 10. A station with the table of the layout that was revised never shows a wrong value from revised frames: each is exact or flagged. Nor does one with any earlier table, across any number of revisions without `--reclaim`.
 11. A retired place carries all ones in its turns, and no reading uses its bits then.
-12. A revised layout keeps every rule that a planned one does, with the new list's requirements unchanged. Its frame size and cycle stay, and no kept reading moves.
+12. A revised layout keeps every rule that a planned one does, with the new list's requirements unchanged. Its frame size and cycle stay, and no kept or narrowed reading moves.
+13. A narrowed reading arrives exactly when its value is in the new range, and as the flag when it isn't.
+14. A list that differs from the layout's only by narrower ranges is never refused for lack of room, and moves and retires nothing.
 
 ## Other rules
 - The format is the old one in legacy/beacon.h, with its limits: 2,048 bits in a frame, 256 frames in a cycle and 32 bits in a reading.
@@ -30,7 +32,9 @@ None.
 - `plan` refuses an empty list of readings, or a repeated name. A group with one reading only gets a warning.
 - `--frame-bits` includes the counter. It needn't be a multiple of 8.
 - layout.json may be edited by hand. It's refused if it breaks a rule or has an unknown field. An edit to an interval or a group needs no new table, since the table holds neither.
-- layout.json lists retired places under `retired`, each as its slot last was, and has no such field if there are none. One that lies on the counter, past the frame's end or on another is refused. Its name, range, interval and group are only a record.
+- layout.json lists retired places under `retired`, each as its slot last was, and has no such field if there are none. One that lies on the counter, past the frame's end or on another is refused. Its name, range, `coded_from`, interval and group are only a record.
+- A reading that stays keeps its codes, or an old station would show its values shifted. So once its `low` is raised, its slot in layout.json has `coded_from`, the `low` that it had when it got its place, and the table has that number as its `low`. No other slot is given the field, and a reading that moves starts again from its own `low`.
+- A layout is refused if a slot's `coded_from` is above its `low`, or so far below its `high` that no code is left for the flag. An edit to the `low` of a slot that has `coded_from` needs no new table.
 - `revise` compares turns by the frames that they fall in, so a hand-made period needn't divide the cycle to stay. A group's kept members each keep their own period and phase, and the others get those of the member whose turns the group took.
 - When several readings need places, `revise` prefers long periods, but may give a shorter one, or miss places that exist. The members of a wholly new group needn't be side by side either.
 - If `revise` can't place them all, it names every reading that needs a place, in the list's order. An empty list or a repeated name is reported before that.
@@ -39,5 +43,5 @@ None.
 - In a file of samples, columns are found by name and others are ignored. Every reading needs a whole number that fits 64 bits in every row, even where it isn't due, or the whole file is refused. So is a file with two columns of one name.
 - In a file of samples with just one column, an empty line between the header and the last row is a missing value. Any other empty line is skipped, and gets no frame. A line of spaces is a row, and isn't empty. A refusal names the first line that's wrong.
 - `--first-frame` goes up to 4,294,967,295.
-- `decode` reports and skips a line that it can't read, and shows a code that no encoder sends as `damaged`. It prints the rest, and then exits with 1.
+- `decode` reports and skips a line that it can't read, and shows a code above the reading's `high` as `damaged`. It prints the rest, and then exits with 1. Like a station, it shows a code below a raised `low` as the value that it stood for, though it's no longer sent.
 - Frames carry no layout id and no checksum. So a frame from another layout, or with a flipped bit, can read as valid values.
