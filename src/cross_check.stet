@@ -25,7 +25,7 @@ spec fn is_row_of(row: Row, slot: Slot) -> Bool {
     and row.width == slot.reading.width
     and row.period == slot.period
     and row.phase == slot.phase
-    and row.low == slot.reading.low
+    and row.low == slot.origin()
     and row.high == slot.reading.high
 }
 
@@ -45,7 +45,7 @@ pub fn old_table(layout: Layout) -> Table {
     width: u16(slot.reading.width),
     period: u16(slot.period),
     phase: u16(slot.phase),
-    low: slot.reading.low,
+    low: slot.origin(),
     high: slot.reading.high,
   })
 

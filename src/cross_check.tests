@@ -26,6 +26,13 @@ test "the old decoder reads every width at every place in a byte, with every siz
   }
 }
 
+test "the old decoder reads codes that count from below the range" {
+  coded_from = each(Int.min_value(), -7, Int.max_value() - 14)
+  reading = Reading { name: "a", width: 4, interval: 1, low: coded_from + 5, high: coded_from + 14 }
+  layout = Layout.checked(4, 1, [Slot { reading, offset: 0, period: 1, phase: 0, coded_from }])
+  expect verified_frames(layout, samples.generate(layout))[0] == [0x50]
+}
+
 test "different bytes are noticed" {
   Legacy.encode.answer_next([0, 0, 0, 0, 0, 0, 0, 0])
   expect compare_encoders(hand_samples()) fails Mismatch.other_bytes(0)

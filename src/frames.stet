@@ -42,7 +42,7 @@ pub spec fn is_encoding(frame: [u8], layout: Layout, frame_number: Int, sample: 
     and is_otherwise_zero(frame, layout, frame_number)
     and every i, slot in layout.slots {
       if is_in_frame(slot, layout.cycle, frame_number) {
-        holds(frame, slot.offset, slot.reading.width, slot.reading.code(sample[i]))
+        holds(frame, slot.offset, slot.reading.width, slot.code(sample[i]))
       }
     }
     and every place in layout.retired {
@@ -67,12 +67,12 @@ pub fn encode(layout: Layout, frame_number: Size, sample: [Int]) -> Frame {
     // Earlier fields stay as they were written, because a Layout's slots share no bit.
     invariant every j, done in layout.slots[..i] {
       if is_in_frame(done, layout.cycle, frame_number) {
-        holds(frame, done.offset, done.reading.width, done.reading.code(sample[j]))
+        holds(frame, done.offset, done.reading.width, done.code(sample[j]))
       }
     }
 
     if slot.is_due(turn) {
-      put_field(edit frame, slot.offset, slot.reading.width, slot.reading.code(sample[i]))
+      put_field(edit frame, slot.offset, slot.reading.width, slot.code(sample[i]))
     }
   }
 
@@ -95,7 +95,7 @@ spec fn delivers(frame: [u8], cycle: Period, slot: Slot, value: Int) -> Bool {
   any turn in 0..cycle {
     holds(frame, 0, counter_bits(cycle), u64(turn))
       and turn % slot.period == slot.phase
-      and holds(frame, slot.offset, slot.reading.width, slot.reading.code(value))
+      and holds(frame, slot.offset, slot.reading.width, slot.code(value))
   }
 }
 

@@ -72,7 +72,7 @@ fn c_row(slot: Slot) -> Text {
     reading.width,
     slot.period,
     slot.phase,
-    reading.low,
+    slot.origin(),
     reading.high,
   ]
   cells = numbers.map(number => c_number(number)).join(", ")

@@ -46,6 +46,22 @@ test "retired places are in the JSON only if there are some, and never in the ta
   expect from_json(edited) fails layouts.Fault.uses_retired("a", "b")
 }
 
+fn with_raised_low() -> Layout {
+  Layout.checked(5, 2, [Slot { ..two_slots().slots[0], coded_from: -5 }])
+}
+
+test "coded_from is in the JSON only if a slot has it, and is the table's low" {
+  expect from_json(to_json(with_raised_low())) == with_raised_low()
+  expect to_c(with_raised_low()).contains(`{"a", 1, 4, 2, 0, -5, 9}`)
+  expect not to_json(two_slots()).contains("coded_from")
+}
+
+test "a coded_from that would make a value wrap or look like the flag is refused" {
+  number = each(-1, -6, Int.min_value(), Int.max_value())
+  edited = to_json(with_raised_low()).replace(`"coded_from": -5`, "\"coded_from\": {number}")
+  expect from_json(edited) fails json.Error { .. }
+}
+
 test "the C table has its columns in the order of struct beacon_row" {
   expect to_c(two_slots()).contains("\n" + `  {"a", 1, 4, 2, 0, -2, 9},` + "\n")
   expect to_c(two_slots()).ends_with("  5, 2, 2, rows,\n};\n")

@@ -1,7 +1,7 @@
 // Which bits each reading has, and in which frames. The planner, a file and the old C table all
 // only propose slots: `Layout.checked` decides, and the claims say what it lets through.
 import json { Json }
-import ./readings { Name, Reading }
+import ./readings { Name, Reading, flag, has_room }
 
 // These limits are the old decoder's.
 pub const max_frame_bits = 2048
@@ -12,7 +12,16 @@ pub type Offset = Int where 0 <= it < max_frame_bits
 pub type Period = Int where 1 <= it <= max_cycle
 pub type Turn = Int where 0 <= it < max_cycle  // A frame's place in the cycle.
 
-pub data Slot { reading: Reading, offset: Offset, period: Period, phase: Turn }
+pub data Slot {
+  reading: Reading,
+  offset: Offset,
+  period: Period,
+  phase: Turn,
+  coded_from: Int? = none,  // The `low` that it had when it got this place, if that's been raised.
+}
+  where (coded_from else reading.low) <= reading.low, "coded_from is above low",
+    has_room(reading.width, coded_from else reading.low, reading.high),
+    "width is too small for coded_from to high and the out-of-range flag"
 
 Slot is Json
 
@@ -125,6 +134,20 @@ pub fn counter_bits(cycle: Period) -> Int {
 pub fn Slot.end(self) -> Int { @offset + @reading.width }
 pub fn Slot.is_due(self, turn: Size) -> Bool { turn % @period == @phase }
 
+// The value that a code of 0 stands for, which is the `low` of the ground's table.
+pub fn Slot.origin(self) -> Int { @coded_from else @reading.low }
+
+pub fn Slot.code(self, value: Int) -> u64 {
+  // A value in range can be recovered exactly, and only the others are flagged.
+  claim if @reading.low <= value <= @reading.high { @origin() + result == value }
+  claim (result == (1 << @reading.width) - 1) == (value < @reading.low or value > @reading.high)
+
+  // No code is too large for its field, so none loses its top bits.
+  claim result < 1 << @reading.width
+
+  u64(if @reading.allows(value) { value - @origin() } else { flag(@reading.width) })
+}
+
 // Whether the ground's table has the same row for both. It holds no interval and no group.
 pub fn Slot.has_same_row(self, other: Slot) -> Bool {
   @offset == other.offset
@@ -132,6 +155,7 @@ pub fn Slot.has_same_row(self, other: Slot) -> Bool {
     and @phase == other.phase
     and @reading.name == other.reading.name
     and @reading.width == other.reading.width
+    and @origin() == other.origin()
     and @reading.low == other.reading.low
     and @reading.high == other.reading.high
 }

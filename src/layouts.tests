@@ -16,6 +16,29 @@ fn nibble(
 
 expect [1, 2, 3, 4, 5, 256].map(cycle => counter_bits(cycle)) == [0, 1, 2, 2, 3, 8]
 
+fn field(width: Int, low: Int, high: Int, coded_from: Int? = none) -> Slot {
+  reading = Reading { name: "a", width, interval: 1, low, high }
+  Slot { reading, offset: 0, period: 1, phase: 0, coded_from }
+}
+
+test "the ends of a range are values, and what's past them is the flag" {
+  celsius = field(8, -40, 214)
+  expect celsius.code(-40) == 0 and celsius.code(214) == 254
+  expect celsius.code(each(-41, 215, 216, Int.min_value(), Int.max_value())) == 255
+}
+
+test "the widest field doesn't wrap" {
+  seconds = field(32, 0, 0xffff_fffe)
+  expect seconds.code(0xffff_fffe) == 0xffff_fffe
+  expect seconds.code(1 << 32) == 0xffff_ffff
+}
+
+test "codes may count from below the range, and the values down there are still flagged" {
+  celsius = field(8, -10, 60, coded_from: -40)
+  expect celsius.code(-10) == 30 and celsius.code(60) == 100
+  expect celsius.code(each(-41, -40, -11, 61, Int.min_value(), Int.max_value())) == 255
+}
+
 test "readings may have the same bits only in different frames" {
   _ = Layout.checked(12, 6, [nibble("a", 3, 2, 0), nibble("b", 3, 2, 1), nibble("c", 7, 1, 0)])
 

@@ -1,4 +1,4 @@
-// What the students ask for of each sensor reading, and how its value becomes a field's code.
+// What the students ask for of each sensor reading.
 import csv
 import json { Json }
 
@@ -30,20 +30,9 @@ Reading is Json
 // The code that means "out of range" is all ones.
 pub fn flag(width: Width) -> Int { (1 << width) - 1 }
 
-fn has_room(width: Width, low: Int, high: Int) -> Bool { i128(high) - low < flag(width) }
+pub fn has_room(width: Width, low: Int, high: Int) -> Bool { i128(high) - low < flag(width) }
 
 pub fn Reading.allows(self, value: Int) -> Bool { @low <= value <= @high }
-
-pub fn Reading.code(self, value: Int) -> u64 {
-  // A value in range can be recovered exactly, and only the others are flagged.
-  claim if @low <= value <= @high { @low + result == value }
-  claim (result == (1 << @width) - 1) == (value < @low or value > @high)
-
-  // No code is too large for its field, so none loses its top bits.
-  claim result < 1 << @width
-
-  u64(if @allows(value) { value - @low } else { flag(@width) })
-}
 
 pub fn Reading.is_sampled_with(self, other: Reading) -> Bool {
   @group is not none and @group == other.group

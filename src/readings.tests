@@ -5,18 +5,6 @@ fn problem_in(text: Str) -> Text {
   "none"
 }
 
-test "the ends of a range are values, and what's past them is the flag" {
-  celsius = Reading { name: "t", width: 8, interval: 1, low: -40, high: 214 }
-  expect celsius.code(-40) == 0 and celsius.code(214) == 254
-  expect celsius.code(each(-41, 215, 216, Int.min_value(), Int.max_value())) == 255
-}
-
-test "the widest field doesn't wrap" {
-  seconds = Reading { name: "s", width: 32, interval: 1, low: 0, high: 0xffff_fffe }
-  expect seconds.code(0xffff_fffe) == 0xffff_fffe
-  expect seconds.code(1 << 32) == 0xffff_ffff
-}
-
 test "spaces around a cell don't make another group" {
   expect parse(header + "x, 4, 2, -1, 9, imu \ny,2,8,0,1,\n") == [
     Reading { name: "x", width: 4, interval: 2, low: -1, high: 9, group: "imu" },

@@ -38,7 +38,7 @@ pub proof fn no_wrong_value(
   require earlier.slots.has(row), layouts.is_in_frame(row, earlier.cycle, frame_number)
   claim is_flagged(frame, row) or any i, slot in later.slots {
     slot.reading.name == row.reading.name
-      and holds(frame, row.offset, row.reading.width, row.reading.code(sample[i]))
+      and holds(frame, row.offset, row.reading.width, row.code(sample[i]))
   }
 }
 
@@ -95,8 +95,10 @@ fn sort_out(base: Layout, wanted: [Reading]) -> (List<Slot>, List<Request>) {
     staying =
       members.filter_map(reading => stay(try old_slots.get(reading.name), reading, base.cycle))
     urgent = members.min_by(reading => reading.interval) else panic("a group has a member")
-    leader =
-      staying.first_where(slot => recurs_in_time(Slot { ..slot, reading: urgent }, base.cycle))
+    leader = staying.first_where(slot => {
+      recurs_in_time(Slot { ..slot, reading: urgent, coded_from: none }, base.cycle)
+    })
+
     in_step = staying.filter(slot => {
       leader is some(first) and have_same_turns(slot, first, base.cycle)
     })
@@ -112,7 +114,7 @@ fn sort_out(base: Layout, wanted: [Reading]) -> (List<Slot>, List<Request>) {
 
 // Returns the reading in its old place, if it can stay there.
 fn stay(old_slot: Slot, reading: Reading, cycle: Period) -> Slot? {
-  slot = Slot { ..old_slot, reading }
+  slot = Slot { ..old_slot, reading, coded_from: none }
   if slot.has_same_row(old_slot) and recurs_in_time(slot, cycle) { slot } else { none }
 }
 
