@@ -144,11 +144,12 @@ fn arrival(reading: Reading, value: Int) -> legacy.Value {
   if reading.allows(value) { :good(value) } else { :out_of_range }
 }
 
-// An old table's row shows its reading as it was sent if it's kept, and otherwise the flag.
+// An old table's row shows its reading as it was sent if it's kept or narrowed, and otherwise the
+// flag.
 spec fn is_shown_for(shown: legacy.Value, row: Slot, revised: Layout, sample: [Int]) -> Bool {
-  if any slot in revised.slots { slot.has_same_row(row) } {
+  if any slot in revised.slots { slot.continues(row) } {
     any i, slot in revised.slots {
-      slot.has_same_row(row)
+      slot.continues(row)
         and sample.get(i) is some(value)
         and arrives_as(shown, slot.reading, value)
     }
@@ -199,12 +200,12 @@ pub fn check_old_station(base: Layout, revised: Layout, samples: [Sample], run: 
   }
 }
 
-// For each of the base's rows, `kept_as` has the revised slot with that row, if there is one.
+// For each of the base's rows, `kept_as` has the revised slot that continues it, if there is one.
 spec fn lists_kept_rows(kept_as: [Size?], base: Layout, revised: Layout) -> Bool {
   kept_as.size == base.slots.size and every i, row in base.slots {
     match kept_as[i] {
-      some(at) => at < revised.slots.size and revised.slots[at].has_same_row(row)
-      none => every slot in revised.slots { not slot.has_same_row(row) }
+      some(at) => at < revised.slots.size and revised.slots[at].continues(row)
+      none => every slot in revised.slots { not slot.continues(row) }
     }
   }
 }
@@ -212,7 +213,7 @@ spec fn lists_kept_rows(kept_as: [Size?], base: Layout, revised: Layout) -> Bool
 fn kept_rows(base: Layout, revised: Layout) -> List<Size?> {
   claim lists_kept_rows(result, base, revised)
 
-  base.slots.map(row => revised.slots.find_where(slot => slot.has_same_row(row)))
+  base.slots.map(row => revised.slots.find_where(slot => slot.continues(row)))
 }
 
 fn meaning_to_old_station(
@@ -229,7 +230,7 @@ fn meaning_to_old_station(
   var fields = List<Field>()
   for row, slot in base.slots {
     if not slot.is_due(turn) { continue }
-    value = kept_as[row].map(i => arrival(slot.reading, sample[i])) else :out_of_range
+    value = kept_as[row].map(i => arrival(revised.slots[i].reading, sample[i])) else :out_of_range
     fields.push(Field { row, value })
   }
 

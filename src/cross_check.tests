@@ -90,6 +90,20 @@ test "an old station has to show a dropped reading as flagged, and zeros won't d
   expect check_old_station(hand_layout(), forgetful, values, sent) fails :misread_by_old_station(0)
 }
 
+test "an old station has to show a narrowed reading as it was sent, and shifted codes won't do" {
+  hand = hand_layout()
+  var slots = hand.slots
+  slots[0].reading.low += 1
+  shifted = Layout.checked(hand.frame_bits, hand.cycle, slots)
+  values = samples.generate(shifted)
+  sent = frames.encode_all(shifted, values)
+  expect check_old_station(hand, shifted, values, sent) fails :misread_by_old_station(0)
+
+  slots[0].coded_from = hand.slots[0].reading.low
+  narrowed = Layout.checked(hand.frame_bits, hand.cycle, slots)
+  check_old_station(hand, narrowed, values, frames.encode_all(narrowed, values))
+}
+
 test "any misreading by an old station is noticed in any frame" {
   base = hand_layout()
   revised = without_mode()

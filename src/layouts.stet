@@ -148,16 +148,14 @@ pub fn Slot.code(self, value: Int) -> u64 {
   u64(if @reading.allows(value) { value - @origin() } else { flag(@reading.width) })
 }
 
-// Whether the ground's table has the same row for both. It holds no interval and no group.
-pub fn Slot.has_same_row(self, other: Slot) -> Bool {
-  @offset == other.offset
-    and @period == other.period
-    and @phase == other.phase
-    and @reading.name == other.reading.name
-    and @reading.width == other.reading.width
-    and @origin() == other.origin()
-    and @reading.low == other.reading.low
-    and @reading.high == other.reading.high
+// Whether it's the earlier slot's reading, in the same place and with the same codes, so that a
+// table with the earlier slot's row still reads it. Its range may be narrower.
+pub fn Slot.continues(self, earlier: Slot) -> Bool {
+  @offset == earlier.offset
+    and @period == earlier.period
+    and @phase == earlier.phase
+    and @origin() == earlier.origin()
+    and @reading.is_within(earlier.reading)
 }
 
 pub type Fault =

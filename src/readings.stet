@@ -34,6 +34,11 @@ pub fn has_room(width: Width, low: Int, high: Int) -> Bool { i128(high) - low < 
 
 pub fn Reading.allows(self, value: Int) -> Bool { @low <= value <= @high }
 
+// Whether it has the other's name and width, and allows no value that the other doesn't.
+pub fn Reading.is_within(self, other: Reading) -> Bool {
+  @name == other.name and @width == other.width and other.low <= @low and @high <= other.high
+}
+
 pub fn Reading.is_sampled_with(self, other: Reading) -> Bool {
   @group is not none and @group == other.group
 }

@@ -14,13 +14,14 @@ NoRoom is Shown {
   }
 }
 
-// Every row of the earlier table is still a row of the later one, or else its place is retired.
+// Every row of the earlier table is continued by a slot of the later layout, or else its place is
+// retired.
 pub spec fn is_safe_for(later: Layout, earlier: Layout) -> Bool {
   later.frame_bits == earlier.frame_bits
     and later.cycle == earlier.cycle
     and every row in earlier.slots {
-      any slot in later.slots { slot.has_same_row(row) }
-        or any place in later.retired { place.has_same_row(row) }
+      any slot in later.slots { slot.continues(row) }
+        or any place in later.retired { place.continues(row) }
     }
 }
 
@@ -71,7 +72,7 @@ pub fn revise(base: Layout, wanted: [Reading], reclaim: Bool) -> Layout {
 
   for slot in found { places[slot.reading.name] = slot }
   slots = wanted.map(reading => Slot { ..places[reading.name], reading })
-  vacated = base.slots.filter(row => not slots.any(slot => slot.has_same_row(row)))
+  vacated = base.slots.filter(row => not slots.any(slot => slot.continues(row)))
   Layout.checked(base.frame_bits, base.cycle, slots, still_retired + vacated) catch fault {
     panic("the revision broke a rule: {fault}")
   }
@@ -85,7 +86,7 @@ fn check_names(wanted: [Reading]) {
   }
 }
 
-// Returns the slots of the readings that are kept, and requests for all the others.
+// Returns the slots of the readings that are kept or narrowed, and requests for all the others.
 fn sort_out(base: Layout, wanted: [Reading]) -> (List<Slot>, List<Request>) {
   // A reading outside any group is treated as a group of its own.
   groups = wanted.group_by(reading => (reading.group is none, reading.group else reading.name))
@@ -114,8 +115,12 @@ fn sort_out(base: Layout, wanted: [Reading]) -> (List<Slot>, List<Request>) {
 
 // Returns the reading in its old place, if it can stay there.
 fn stay(old_slot: Slot, reading: Reading, cycle: Period) -> Slot? {
-  slot = Slot { ..old_slot, reading, coded_from: none }
-  if slot.has_same_row(old_slot) and recurs_in_time(slot, cycle) { slot } else { none }
+  if not reading.is_within(old_slot.reading) { return none }
+
+  // An old station adds each code to the `low` in its own table, so the codes can't change.
+  coded_from = if reading.low > old_slot.origin() { old_slot.origin() } else { none }
+  slot = Slot { ..old_slot, reading, coded_from }
+  if recurs_in_time(slot, cycle) { slot } else { none }
 }
 
 // A CSV row for each reading, with what became of it.
@@ -124,8 +129,8 @@ pub fn report(base: Layout, revised: Layout) -> Text {
   var csv = "reading,change\n"
   for slot in revised.slots {
     change = match old_slots.get(slot.reading.name) {
-      some(old_slot) if slot.has_same_row(old_slot) => "kept"
-      some(_) => "moved"
+      some(was) if not slot.continues(was) => "moved"
+      some(was) => if was.reading.is_within(slot.reading) { "kept" } else { "narrowed" }
       none => "added"
     }
 

@@ -19,18 +19,53 @@ fn changes(base: Layout, wanted: [Reading]) -> Text {
   report(base, revise(base, wanted, false)).lines()[1..].join(" ")
 }
 
-test "a reading moves if its width or range changes, or its turns become too few" {
+test "a reading moves if its width changes, its range reaches further or its turns become too few" {
   base = columns(16, 4, [("a", 2, 1)])
   a = nibble("a", 2)
   expect changes(base, [a]) == "a,kept"
   for edited in [
     Reading { ..a, width: 5 },
-    Reading { ..a, low: 1 },
-    Reading { ..a, high: 8 },
+    Reading { ..a, width: 3, high: 6 },
+    Reading { ..a, low: -1 },
+    Reading { ..a, high: 10 },
+    Reading { ..a, low: 5, high: 10 },
     Reading { ..a, interval: 1 },
+    Reading { ..a, interval: 1, high: 8 },
   ] {
     expect changes(base, [edited]) == "a,moved"
   }
+}
+
+test "a range may be narrowed at either end, down to one value, but going back takes a new place" {
+  (low, high) = each((1, 9), (0, 8), (3, 6), (0, 0), (4, 4), (9, 9))
+  base = columns(8, 1, [("a", 1, 0)])
+  wide = nibble("a", 1)
+  tight = Reading { ..wide, low, high }
+  expect changes(base, [tight]) == "a,narrowed"
+
+  narrowed = revise(base, [tight], false)
+  expect changes(narrowed, [tight]) == "a,kept"
+  expect changes(narrowed, [wide]) == "a,moved"
+}
+
+test "codes count from the first low however often it's raised, until the reading moves" {
+  var layout = columns(9, 2, [("a", 2, 0)])
+  reclaim = each(false, true)
+  for low in [2, 2, 5] {
+    layout = revise(layout, [Reading { ..nibble("a", 2), low }], reclaim)
+    expect layout.slots[0].code(7) == 7
+  }
+
+  moved = revise(layout, [Reading { ..nibble("a", 1), low: 6 }], reclaim)
+  expect moved.slots[0].code(7) == 1 and moved.retired == layout.slots
+}
+
+test "a member with a raised low may lead a group whose other ranges are nothing like its own" {
+  base = columns(16, 2, [("a", 2, 1), ("b", 2, 0)])
+  leader = Reading { ..nibble("a", 4, "g"), low: 3 }
+  follower = Reading { ..nibble("b", 4, "g"), low: 3 }
+  urgent = Reading { ..nibble("c", 2, "g"), low: -99, high: -90 }
+  expect changes(base, [leader, follower, urgent]) == "a,narrowed b,moved c,added"
 }
 
 test "old turns are judged by their gaps, and not by their period" {
@@ -93,12 +128,12 @@ fn longest_wait(turns: [Int], cycle: Period) -> Int {
 fn turns_if_it_can_stay(base: Layout, reading: Reading) -> List<Int>? {
   slot = try base.slots.first_where(each => each.reading.name == reading.name)
   was = slot.reading
-  if (was.width, was.low, was.high) != (reading.width, reading.low, reading.high) { return none }
+  if reading.width != was.width or reading.low < was.low or reading.high > was.high { return none }
   turns = turns_of(slot, base.cycle)
   if longest_wait(turns, base.cycle) <= reading.interval { turns } else { none }
 }
 
-fn is_kept(base: Layout, wanted: [Reading], reading: Reading) -> Bool {
+fn stays(base: Layout, wanted: [Reading], reading: Reading) -> Bool {
   own = turns_if_it_can_stay(base, reading) else return false
   if reading.group is none { return true }
 
@@ -116,8 +151,11 @@ fn is_kept(base: Layout, wanted: [Reading], reading: Reading) -> Bool {
 fn expected_report(base: Layout, wanted: [Reading]) -> Text {
   old_names = base.slots.map(slot => slot.reading.name)
   listed = wanted.map(reading => {
-    if is_kept(base, wanted, reading) { return "{reading.name},kept\n" }
-    "{reading.name},{if old_names.has(reading.name) { "moved" } else { "added" }}\n"
+    at = old_names.find(reading.name) else return "{reading.name},added\n"
+    if not stays(base, wanted, reading) { return "{reading.name},moved\n" }
+    was = base.slots[at].reading
+    is_smaller = reading.high - reading.low < was.high - was.low
+    "{reading.name},{if is_smaller { "narrowed" } else { "kept" }}\n"
   })
 
   gone = old_names.filter(name => wanted.all(reading => reading.name != name))
@@ -133,6 +171,11 @@ fn first_layout(edit rng: random.Rng) -> Layout {
   }))
 }
 
+fn narrow(edit rng: random.Rng, reading: Reading) -> Reading {
+  low = rng.between(reading.low, reading.high)
+  Reading { ..reading, low, high: rng.between(low, reading.high) }
+}
+
 // With so few names, readings often stay, leave and return.
 fn next_list(edit rng: random.Rng, layout: Layout) -> List<Reading> {
   pool = List.filled_by(7, i => {
@@ -140,11 +183,12 @@ fn next_list(edit rng: random.Rng, layout: Layout) -> List<Reading> {
       layout.slots.first_where(slot => slot.reading.name == "r{i}")?.reading else nibble("r{i}", 8)
     match rng.below(16) {
       0 => reading.width = rng.between(4, 5)
-      1 => reading.low = rng.between(-3, 0)
-      2 => reading.high = rng.between(8, 10)
+      1 => reading.low = min(rng.between(-3, 0), reading.high)
+      2 => reading.high = max(rng.between(8, 10), reading.low)
       3 | 4 => reading.interval = rng.between(1, 9)
       5..=8 => reading.group = "g{rng.below(2)}"
       9 => reading.group = none
+      10..=12 => reading = narrow(edit rng, reading)
       else => {}
     }
 
@@ -161,7 +205,7 @@ test "over a series of revisions, what's kept and what's retired follow the mode
     wanted = next_list(edit rng, base)
     reclaim = rng.below(3) == 0
     names = wanted.map(reading => reading.name)
-    kept = wanted.filter(reading => is_kept(base, wanted, reading)).map(reading => reading.name)
+    kept = wanted.filter(reading => stays(base, wanted, reading)).map(reading => reading.name)
     revised = revise(base, wanted, reclaim) catch NoRoom(refusal) {
       expect not refusal.names.is_empty()
       expect refusal.names == names.filter(name => not kept.has(name))
@@ -200,5 +244,44 @@ test "the old decoder shows no wrong value with any table since the last reclaim
     if reclaim { stations.clear() }
     stations.push(replace(edit flying, revised))
     expect stations.all(station => shows_no_wrong_value(station, flying))
+  }
+}
+
+// The values that were in range come through, and the flag comes in place of any other.
+fn shows_just_the_range(station: Layout, flying: Layout, wanted: [Reading], value: Int) -> Bool {
+  values = List.filled(flying.cycle, List.filled(wanted.size, value))
+  heard = Legacy.decode(cross_check.old_table(station), frames.encode_all(flying, values))
+  fields = heard.flat_map(frame => frame.fields)
+  wanted.all(reading => {
+    own = fields.filter(field => station.slots[field.row].reading.name == reading.name)
+    is_in_range = reading.low <= value <= reading.high
+    not own.is_empty()
+      and own.all(field => field.value == if is_in_range { :good(value) } else { :out_of_range })
+  })
+}
+
+test "narrowing alone moves and retires nothing, and both tables show just the new ranges" (
+  seed: u64,
+) {
+  var rng = random.new(seed)
+  var base = first_layout(edit rng)
+  for _ in 0..4 {
+    base = revise(base, next_list(edit rng, base), false) catch NoRoom(_) { continue }
+  }
+
+  var wanted = base.slots.map(slot => narrow(edit rng, slot.reading))
+  rng.shuffle(edit wanted)
+  reclaim = rng.below(2) == 0
+  revised = revise(base, wanted, reclaim)
+  expect revised.retired == if reclaim { [] } else { base.retired }
+
+  places = [base, revised].map(layout => {
+    Map.of(layout.slots, slot => (slot.reading.name, (slot.offset, slot.period, slot.phase)))
+  })
+
+  expect places[0] == places[1]
+  for value in -4..=16 {
+    expect shows_just_the_range(base, revised, wanted, value)
+    expect shows_just_the_range(revised, revised, wanted, value)
   }
 }
