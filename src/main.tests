@@ -226,7 +226,19 @@ test "an edited layout is refused while the ground's table would read 7400 as 69
   })
 }
 
-type HandEdit = frame_bits | cycle | name | width | low | high | offset | period | phase | order
+type HandEdit =
+  | frame_bits
+  | cycle
+  | name
+  | width
+  | low
+  | high
+  | offset
+  | period
+  | phase
+  | coded_from
+  | order
+
 type Step = Int where 1 <= it <= 3
 
 // A layout with room to stay valid after any one edit.
@@ -246,6 +258,7 @@ fn roomy_layout(hand_edit: HandEdit?, step: Step) -> Layout {
     some(:offset) => slot.offset += step
     some(:period) => slot.period += step
     some(:phase) => slot.phase += step
+    some(:coded_from) => slot.coded_from = -step
     some(:order) => return Layout.checked(frame_bits, cycle, [other, slot])
   }
 
@@ -609,18 +622,84 @@ test "a new group takes the turns of its first member" with scenarios {
   })
 }
 
-test "a shorter interval only moves a reading whose turns don't meet it" with scenarios {
+fn a_b_and_c() -> Layout {
   old_readings = readings.parse(header + "a,3,4,0,6,\nb,3,4,0,6,\nc,3,4,0,6,\n")
-  base = Layout.checked(8, 4, [
+  Layout.checked(8, 4, [
     layouts.Slot { reading: old_readings[0], offset: 2, period: 2, phase: 0 },
     layouts.Slot { reading: old_readings[1], offset: 2, period: 4, phase: 1 },
     layouts.Slot { reading: old_readings[2], offset: 5, period: 4, phase: 0 },
   ])
+}
 
+test "a shorter interval only moves a reading whose turns don't meet it" with scenarios {
   with_tool(() => {
-    write_file("a/layout.json", layout_text.to_json(base))
+    write_file("a/layout.json", layout_text.to_json(a_b_and_c()))
     write_file("readings.csv", header + "a,3,2,0,6,\nb,3,3,0,6,\nc,3,4,0,6,\n")
     expect run_command(revise_command) == changes("a,kept b,moved c,kept")
+  })
+}
+
+const amp_and_temp = "amp,6,2,-30,30,\ntemp,6,2,-20,40,\n"
+
+test "a narrowed reading keeps its place, and from then on has the smaller range" with scenarios {
+  in_orbit(header + "mode,3,1,0,4,\nvolt,6,2,0,50,\n" + amp_and_temp, () => {
+    expect run_command(revise_command) == changes("mode,narrowed volt,narrowed amp,kept temp,kept")
+
+    hex = "4c99\nff00\n1ffc\n"
+    write_file("log.csv", "mode,volt,amp,temp\n4,50,-5,7\n5,50,-5,40\n1,51,30,7\n")
+    expect run_command("encode out/layout.json log.csv") == CommandResult { stdout: hex }
+
+    write_file("pass.hex", hex)
+    stdout = """
+      line,turn,reading,value
+      1,0,mode,4
+      1,0,volt,50
+      1,0,amp,-5
+      2,1,mode,out_of_range
+      2,1,temp,40
+      3,0,mode,1
+      3,0,volt,out_of_range
+      3,0,amp,30
+
+      """
+    expect run_command("decode out/layout.json pass.hex") == CommandResult { stdout }
+
+    expect run_command("revise out/layout.json readings.csv --out c")
+      == changes("mode,kept volt,kept amp,kept temp,kept")
+    write_file("wider.csv", header + "mode,3,1,0,3,\nvolt,6,2,0,60,\n" + amp_and_temp)
+    expect run_command("revise out/layout.json wider.csv --out w")
+      == changes("mode,narrowed volt,moved amp,kept temp,kept")
+  })
+}
+
+test "after a low is raised, the old table and the new one show the same values" with scenarios {
+  in_orbit(header + "mode,3,1,2,5,\nvolt,6,2,30,60,\n" + amp_and_temp, () => {
+    expect run_command(revise_command) == changes("mode,narrowed volt,narrowed amp,kept temp,kept")
+    write_file("log.csv", "mode,volt,amp,temp\n1,37,-5,7\n")
+    write_file("pass.hex", run_command("encode out/layout.json log.csv").stdout)
+
+    stdout = "line,turn,reading,value\n1,0,mode,out_of_range\n1,0,volt,37\n1,0,amp,-5\n"
+    for folder in ["a", "out"] {
+      expect run_command("decode {folder}/layout.json pass.hex") == CommandResult { stdout }
+    }
+  })
+}
+
+test "a group may take the turns of a narrowed member" with scenarios {
+  new_list = header + "mode,3,1,0,5,\ntemp,6,2,-20,30,cell\nvolt,6,2,0,60,cell\namp,6,2,-30,30,\n"
+  in_orbit(new_list, () => {
+    expect run_command(revise_command) == changes("mode,kept temp,narrowed volt,moved amp,kept")
+    write_file("log.csv", "mode,temp,volt,amp\n3,1,37,-5\n4,30,36,7\n2,5,35,30\n1,31,60,7\n")
+    expect run_command("encode out/layout.json log.csv")
+      == CommandResult { stdout: "3fd9\ncca4\n2ffc\n9ffc\n" }
+  })
+}
+
+test "a narrower range doesn't save a place that's lost to an interval or a width" with scenarios {
+  with_tool(() => {
+    write_file("a/layout.json", layout_text.to_json(a_b_and_c()))
+    write_file("readings.csv", header + "a,3,4,0,0,\nb,3,3,0,5,\nc,2,4,0,2,\n")
+    expect run_command(revise_command) == changes("a,narrowed b,moved c,moved")
   })
 }
 

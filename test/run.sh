@@ -54,6 +54,28 @@ build_station flight/layout.c
 ./station < flight/frames.hex | sed 's/,temp_camera,.*/,temp_camera,out_of_range/' > expected
 "$PROGRAM" encode revised/layout.json flight/samples.csv | ./station | cmp - expected
 
+# Prints the readings $1, with one value taken off each end of every range that has three or more.
+narrow() {
+  echo name,width,interval,low,high,group
+  tail -n +2 "$1" | while IFS=, read -r name width interval low high group; do
+    cut=$((high - low >= 2))
+    echo "$name,$width,$interval,$((low + cut)),$((high - cut)),$group"
+  done
+}
+
+# Narrows the readings $2 of the folder $1, of which $3 can be. A station that wasn't rebuilt has to
+# show just what a new one does.
+narrow_and_try() {
+  narrow "$2" > narrower.csv
+  "$PROGRAM" revise "$1/layout.json" narrower.csv --out "$1_narrowed" > report
+  test "$(grep -c ',narrowed$' report)" = "$3"
+  try_folder "$1_narrowed"
+  build_station "$1/layout.c"
+  ./station < "$1_narrowed/frames.hex" | cmp - decoded
+}
+
+narrow_and_try flight "$project/examples/readings.csv" 22
+
 # Expects encode to refuse the folder `edited`, with $1 in its message.
 expect_refusal() {
   status=0
@@ -90,6 +112,7 @@ expect_refusal 'no such file'
 } > large.csv
 plan_and_try large.csv 2048 large
 grep -q 'A cycle is 256 frames' report
+narrow_and_try large large.csv 1084
 
 # Half of the slow ones are dropped. New ones need every bit of their places, so those have to be
 # reclaimed.
