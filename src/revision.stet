@@ -93,24 +93,27 @@ fn sort_out(base: Layout, wanted: [Reading]) -> (List<Slot>, List<Request>) {
   old_slots = Map.of(base.slots, slot => (slot.reading.name, slot))
   var kept = List<Slot>(), requests = List<Request>()
   for _, members in groups {
-    staying =
-      members.filter_map(reading => stay(try old_slots.get(reading.name), reading, base.cycle))
-    urgent = members.min_by(reading => reading.interval) else panic("a group has a member")
-    leader = staying.first_where(slot => {
-      recurs_in_time(Slot { ..slot, reading: urgent, coded_from: none }, base.cycle)
-    })
-
-    in_step = staying.filter(slot => {
-      leader is some(first) and have_same_turns(slot, first, base.cycle)
-    })
-
+    in_step = staying_members(members, old_slots, base.cycle)
     others = members.filter(reading => not in_step.any(slot => slot.reading.name == reading.name))
-    turns = leader.map(slot => Turns { period: slot.period, phase: slot.phase })
+    turns = in_step.first().map(slot => Turns { period: slot.period, phase: slot.phase })
     kept.extend(in_step)
     if not others.is_empty() { requests.push(Request { readings: others, turns }) }
   }
 
   (kept, requests)
+}
+
+// Returns the slots of a group's members that keep their places. The group takes the first's turns.
+fn staying_members(members: [Reading], old_slots: Map<Name, Slot>, cycle: Period) -> List<Slot> {
+  able = members.filter_map(reading => stay(try old_slots.get(reading.name), reading, cycle))
+  urgent = members.min_by(reading => reading.interval) else panic("a group has a member")
+  leader = able.first_where(slot => suits(slot, urgent, cycle)) else return []
+  able.filter(slot => have_same_turns(slot, leader, cycle))
+}
+
+// Whether the slot's turns meet this reading's interval.
+fn suits(slot: Slot, reading: Reading, cycle: Period) -> Bool {
+  recurs_in_time(Slot { ..slot, reading, coded_from: none }, cycle)
 }
 
 // Returns the reading in its old place, if it can stay there.
