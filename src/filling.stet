@@ -22,6 +22,8 @@ pub fn fill(
   frame_bits: FrameBits,
   cycle: Period,
 ) -> List<Slot>? {
+  claim if requests.is_empty() { result is some(slots) and slots.is_empty() }
+
   free = List.filled_by(cycle, turn => free_gaps(taken, frame_bits, cycle, turn))
   var filler = Filler { periods: divisors(cycle), gaps: [], noise: none }
 

@@ -79,7 +79,7 @@ pub spec fn arrives_in_time(slot: Slot, cycle: Period, start: Int) -> Bool {
   any wait in 0..slot.reading.interval { is_in_frame(slot, cycle, start + wait) }
 }
 
-spec fn is_never_late(slot: Slot, cycle: Period) -> Bool {
+pub spec fn is_never_late(slot: Slot, cycle: Period) -> Bool {
   every start: Size { arrives_in_time(slot, cycle, start) }
 }
 
@@ -307,8 +307,46 @@ fn overlap(a: Slot, b: Slot, cycle: Period) -> Bool {
   false
 }
 
+pub spec fn travel_together(a: Slot, b: Slot, cycle: Period) -> Bool {
+  every frame: Size { is_in_frame(a, cycle, frame) == is_in_frame(b, cycle, frame) }
+}
+
+// A Layout's claims about pairs, for any two of its slots in either order.
+pub proof fn pair_rules(layout: Layout) {
+  claim every a in layout.slots {
+    every b in layout.slots {
+      if a.reading.name == b.reading.name { a == b }
+    }
+  }
+
+  claim every a in layout.slots {
+    every b in layout.slots {
+      if a.reading.is_sampled_with(b.reading) { travel_together(a, b, layout.cycle) }
+    }
+  }
+}
+
+pub proof fn same_turns_are_as_timely(a: Slot, b: Slot, cycle: Period) {
+  require is_never_late(a, cycle), travel_together(a, b, cycle)
+  require a.reading.interval == b.reading.interval
+  claim is_never_late(b, cycle)
+
+  prove every start: Size { arrives_in_time(b, cycle, start) } by {
+    prove arrives_in_time(a, cycle, start)
+
+    // A wait may end past the largest Size, but its frame has the turn of one in the first cycle.
+    prove every wait in 0..a.reading.interval {
+      is_in_frame(a, cycle, start + wait) == is_in_frame(b, cycle, start + wait)
+    } by {
+      spec turn = (start + wait) % cycle
+      prove turn % cycle == turn
+      prove is_in_frame(a, cycle, turn) == is_in_frame(b, cycle, turn)
+    }
+  }
+}
+
 pub fn have_same_turns(a: Slot, b: Slot, cycle: Period) -> Bool {
-  claim result == every frame: Size { is_in_frame(a, cycle, frame) == is_in_frame(b, cycle, frame) }
+  claim result == travel_together(a, b, cycle)
 
   for turn in 0..cycle {
     invariant every frame: Size {

@@ -1,8 +1,12 @@
 // Fits a new list of readings into a layout that's in orbit, so that stations which still have an
 // old table show no wrong value.
+part narrowing_proofs
+
 import ./filling { Request, Turns }
 import ./frames { holds, is_encoding, is_flagged }
-import ./layouts { Fault, Layout, Period, Slot, have_same_turns, recurs_in_time }
+import ./layouts {
+  Fault, Layout, Period, Slot, have_same_turns, is_never_late, recurs_in_time, travel_together,
+}
 import ./planner
 import ./readings { Name, Reading }
 
@@ -59,28 +63,70 @@ pub fn revise(base: Layout, wanted: [Reading], reclaim: Bool) -> Layout {
   claim if succeeds { is_safe_for(result, base) }
   claim if succeeds and not reclaim { remembers(result, base) }
 
+  // A list that only narrows ranges is never refused, and moves and retires nothing.
+  claim if only_narrows(wanted, base) {
+    succeeds
+      and every slot in result.slots { is_unmoved(slot, base) }
+      and result.retired == if reclaim { [] } else { base.retired }
+  }
+
   check_names(wanted)
   (kept, requests) = sort_out(base, wanted)
-  var places = Map.of(kept, slot => (slot.reading.name, slot))
+  kept_names = Set.of(kept.map(slot => slot.reading.name))
 
   // Each of the base's slots is either kept or retired now, so none of their bits is free.
   still_retired: List<Slot> = if reclaim { [] } else { base.retired }
   found = filling.fill(requests, base.slots + still_retired, base.frame_bits, base.cycle)
     else fail NoRoom {
-      names: wanted.map(reading => reading.name).filter(name => not places.has(name)),
+      names: wanted.map(reading => reading.name).filter(name => not kept_names.has(name)),
     }
 
-  for slot in found { places[slot.reading.name] = slot }
-  slots = wanted.map(reading => Slot { ..places[reading.name], reading })
+  placed = kept + found
+  slots = in_order_of(wanted, placed)
   vacated = base.slots.filter(row => not slots.any(slot => slot.continues(row)))
+  prove if only_narrows(wanted, base) {
+    every slot in slots { is_unmoved(slot, base) }
+  } by {
+    prove every slot in placed { wanted.has(slot.reading) and is_unmoved(slot, base) }
+    prove every slot in slots { placed.has(slot) }
+  }
+
+  proof nothing_is_vacated(base, wanted, slots)
+  prove if only_narrows(wanted, base) { vacated.is_empty() }
+
   Layout.checked(base.frame_bits, base.cycle, slots, still_retired + vacated) catch fault {
     panic("the revision broke a rule: {fault}")
   }
 }
 
+fn in_order_of(wanted: [Reading], slots: [Slot]) -> List<Slot> {
+  claim planner.is_for(result, wanted)
+  claim if has_distinct_names(wanted) and every slot in slots { wanted.has(slot.reading) } {
+    every slot in result { slots.has(slot) }
+  }
+
+  places = Map.of(slots, slot => (slot.reading.name, slot))
+  prove if has_distinct_names(wanted) {
+    every a in wanted {
+      every b in wanted {
+        if a.name == b.name { a == b }
+      }
+    }
+  }
+
+  prove every name, slot in places { slots.has(slot) and slot.reading.name == name }
+  wanted.map(reading => Slot { ..places[reading.name], reading })
+}
+
 fn check_names(wanted: [Reading]) {
+  claim if has_distinct_names(wanted) { succeeds }
+
   var seen = Set<Name>()
-  for reading in wanted {
+  for i, reading in wanted {
+    invariant every name in seen {
+      any j in 0..i { wanted[j].name == name }
+    }
+
     if seen.has(reading.name) { fail Fault.repeated(reading.name) }
     seen.add(reading.name)
   }
@@ -88,11 +134,32 @@ fn check_names(wanted: [Reading]) {
 
 // Returns the slots of the readings that are kept or narrowed, and requests for all the others.
 fn sort_out(base: Layout, wanted: [Reading]) -> (List<Slot>, List<Request>) {
+  claim every slot in result.0 { wanted.has(slot.reading) and is_unmoved(slot, base) }
+  claim if only_narrows(wanted, base) {
+    result.1.is_empty() and every reading in wanted { has_slot_for(result.0, reading) }
+  }
+
   // A reading outside any group is treated as a group of its own.
   groups = wanted.group_by(reading => (reading.group is none, reading.group else reading.name))
   old_slots = Map.of(base.slots, slot => (slot.reading.name, slot))
+  prove every row in base.slots { old_slots.get(row.reading.name) == row } by {
+    layouts.pair_rules(base)
+  }
+
   var kept = List<Slot>(), requests = List<Request>()
   for _, members in groups {
+    invariant every slot in kept { wanted.has(slot.reading) and is_unmoved(slot, base) }
+    invariant if only_narrows(wanted, base) {
+      requests.is_empty() and every key, group in groups {
+        _rest.has(key) or every reading in group { has_slot_for(kept, reading) }
+      }
+    }
+
+    prove if only_narrows(wanted, base) { can_all_stay(members, old_slots, base.cycle) } by {
+      prove every reading in members { wanted.has(reading) }
+      narrowed_group_can_stay(members, old_slots, base)
+    }
+
     in_step = staying_members(members, old_slots, base.cycle)
     others = members.filter(reading => not in_step.any(slot => slot.reading.name == reading.name))
     turns = in_step.first().map(slot => Turns { period: slot.period, phase: slot.phase })
@@ -105,19 +172,59 @@ fn sort_out(base: Layout, wanted: [Reading]) -> (List<Slot>, List<Request>) {
 
 // Returns the slots of a group's members that keep their places. The group takes the first's turns.
 fn staying_members(members: [Reading], old_slots: Map<Name, Slot>, cycle: Period) -> List<Slot> {
+  claim every slot in result {
+    members.has(slot.reading)
+      and old_slots.get(slot.reading.name) is some(row)
+      and slot.continues(row)
+  }
+
+  claim if can_all_stay(members, old_slots, cycle) {
+    every reading in members { has_slot_for(result, reading) }
+  }
+
   able = members.filter_map(reading => stay(try old_slots.get(reading.name), reading, cycle))
   urgent = members.min_by(reading => reading.interval) else panic("a group has a member")
+  prove if can_all_stay(members, old_slots, cycle) {
+    every reading in members { has_slot_for(able, reading) }
+  }
+
+  prove every slot in able {
+    members.has(slot.reading)
+      and old_slots.get(slot.reading.name) is some(row)
+      and slot.continues(row)
+  }
+
+  prove if can_all_stay(members, old_slots, cycle) {
+    old_slots.get(urgent.name) is some(row)
+      and every slot in able { travel_together(row, slot, cycle) }
+  }
+
   leader = able.first_where(slot => suits(slot, urgent, cycle)) else return []
   able.filter(slot => have_same_turns(slot, leader, cycle))
 }
 
 // Whether the slot's turns meet this reading's interval.
 fn suits(slot: Slot, reading: Reading, cycle: Period) -> Bool {
+  claim every row: Slot {
+    if is_never_late(row, cycle)
+        and travel_together(row, slot, cycle)
+        and row.reading.interval == reading.interval {
+      result
+    }
+  } by {
+    layouts.same_turns_are_as_timely(row, Slot { ..slot, reading, coded_from: none }, cycle)
+  }
+
   recurs_in_time(Slot { ..slot, reading, coded_from: none }, cycle)
 }
 
 // Returns the reading in its old place, if it can stay there.
 fn stay(old_slot: Slot, reading: Reading, cycle: Period) -> Slot? {
+  claim if result is some(slot) { slot.continues(old_slot) and slot.reading == reading }
+  claim if is_narrowing_of(reading, old_slot.reading) and is_never_late(old_slot, cycle) {
+    result is not none
+  }
+
   if not reading.is_within(old_slot.reading) { return none }
 
   // An old station adds each code to the `low` in its own table, so the codes can't change.

@@ -1,0 +1,102 @@
+// What it means for a list only to narrow ranges, and the lemmas behind the claims about that.
+part of revision
+
+// The earlier table finds a narrowed reading's exact code if it's in the new range, and else the
+// flag.
+pub proof fn narrowed_reading_arrives(
+  later: Layout,
+  frame: [u8],
+  frame_number: Size,
+  sample: [Int],
+  i: Size,
+  row: Slot,
+) {
+  require is_encoding(frame, later, frame_number, sample), i < later.slots.size
+  require later.slots[i].continues(row), layouts.is_in_frame(row, later.cycle, frame_number)
+  claim if later.slots[i].reading.low <= sample[i] <= later.slots[i].reading.high {
+    holds(frame, row.offset, row.reading.width, u64(sample[i] - row.origin()))
+      and sample[i] <= row.reading.high
+  } else {
+    is_flagged(frame, row)
+  }
+}
+
+// The two differ at most in their ranges, and the new one allows no value that the old one didn't.
+spec fn is_narrowing_of(reading: Reading, was: Reading) -> Bool {
+  reading.name == was.name
+    and reading.width == was.width
+    and reading.interval == was.interval
+    and reading.group == was.group
+    and was.low <= reading.low
+    and reading.high <= was.high
+}
+
+spec fn has_distinct_names(wanted: [Reading]) -> Bool {
+  every i in 0..wanted.size {
+    every j in 0..i { wanted[i].name != wanted[j].name }
+  }
+}
+
+// The list has just the base's readings, in any order, and any of them may have a narrower range.
+spec fn only_narrows(wanted: [Reading], base: Layout) -> Bool {
+  has_distinct_names(wanted)
+    and every reading in wanted {
+      any row in base.slots { is_narrowing_of(reading, row.reading) }
+    }
+    and every row in base.slots {
+      any reading in wanted { reading.name == row.reading.name }
+    }
+}
+
+spec fn is_unmoved(slot: Slot, base: Layout) -> Bool {
+  any row in base.slots { slot.continues(row) }
+}
+
+spec fn has_slot_for(slots: [Slot], reading: Reading) -> Bool {
+  any slot in slots { slot.reading.name == reading.name }
+}
+
+// The members are only narrowed, and their old slots came in time and together.
+spec fn can_all_stay(members: [Reading], old_slots: Map<Name, Slot>, cycle: Period) -> Bool {
+  every reading in members {
+    old_slots.get(reading.name) is some(row)
+      and is_narrowing_of(reading, row.reading)
+      and is_never_late(row, cycle)
+      and every other in members {
+        old_slots.get(other.name) is some(beside) and travel_together(row, beside, cycle)
+      }
+  }
+}
+
+proof fn narrowed_group_can_stay(members: [Reading], old_slots: Map<Name, Slot>, base: Layout) {
+  require every row in base.slots { old_slots.get(row.reading.name) == row }
+  require every reading in members {
+    any row in base.slots { is_narrowing_of(reading, row.reading) }
+  }
+
+  require every a in members {
+    every b in members { a.name == b.name or a.is_sampled_with(b) }
+  }
+
+  claim can_all_stay(members, old_slots, base.cycle)
+
+  layouts.pair_rules(base)
+  prove every reading in members {
+    old_slots.get(reading.name) is some(row)
+      and base.slots.has(row)
+      and is_narrowing_of(reading, row.reading)
+  }
+}
+
+proof fn nothing_is_vacated(base: Layout, wanted: [Reading], slots: [Slot]) {
+  claim if only_narrows(wanted, base)
+      and planner.is_for(slots, wanted)
+      and every slot in slots { is_unmoved(slot, base) } {
+    every row in base.slots {
+      any slot in slots { slot.continues(row) }
+    }
+  } by {
+    layouts.pair_rules(base)
+    prove every row in base.slots { has_slot_for(slots, row.reading) }
+  }
+}
