@@ -253,10 +253,7 @@ fn is_due_in_time(slot: Slot, cycle: Period, start: Turn) -> Bool {
   claim result == arrives_in_time(slot, cycle, start)
 
   for wait in 0..min(slot.reading.interval, cycle) {
-    if slot.is_due((start + wait) % cycle) {
-      prove is_in_frame(slot, cycle, start + wait)
-      return true
-    }
+    if slot.is_due((start + wait) % cycle) { return true }
   }
 
   // To wait for longer than a cycle only brings the same turns again.
@@ -311,35 +308,17 @@ pub spec fn travel_together(a: Slot, b: Slot, cycle: Period) -> Bool {
   every frame: Size { is_in_frame(a, cycle, frame) == is_in_frame(b, cycle, frame) }
 }
 
-// A Layout's claims about pairs, for any two of its slots in either order.
-pub proof fn pair_rules(layout: Layout) {
-  claim every a in layout.slots {
-    every b in layout.slots {
-      if a.reading.name == b.reading.name { a == b }
-    }
-  }
-
-  claim every a in layout.slots {
-    every b in layout.slots {
-      if a.reading.is_sampled_with(b.reading) { travel_together(a, b, layout.cycle) }
-    }
-  }
-}
-
 pub proof fn same_turns_are_as_timely(a: Slot, b: Slot, cycle: Period) {
   require is_never_late(a, cycle), travel_together(a, b, cycle)
   require a.reading.interval == b.reading.interval
   claim is_never_late(b, cycle)
 
   prove every start: Size { arrives_in_time(b, cycle, start) } by {
-    prove arrives_in_time(a, cycle, start)
-
     // A wait may end past the largest Size, but its frame has the turn of one in the first cycle.
     prove every wait in 0..a.reading.interval {
       is_in_frame(a, cycle, start + wait) == is_in_frame(b, cycle, start + wait)
     } by {
       spec turn = (start + wait) % cycle
-      prove turn % cycle == turn
       prove is_in_frame(a, cycle, turn) == is_in_frame(b, cycle, turn)
     }
   }

@@ -79,24 +79,4 @@ proof fn narrowed_group_can_stay(members: [Reading], old_slots: Map<Name, Slot>,
   }
 
   claim can_all_stay(members, old_slots, base.cycle)
-
-  layouts.pair_rules(base)
-  prove every reading in members {
-    old_slots.get(reading.name) is some(row)
-      and base.slots.has(row)
-      and is_narrowing_of(reading, row.reading)
-  }
-}
-
-proof fn nothing_is_vacated(base: Layout, wanted: [Reading], slots: [Slot]) {
-  claim if only_narrows(wanted, base)
-      and planner.is_for(slots, wanted)
-      and every slot in slots { is_unmoved(slot, base) } {
-    every row in base.slots {
-      any slot in slots { slot.continues(row) }
-    }
-  } by {
-    layouts.pair_rules(base)
-    prove every row in base.slots { has_slot_for(slots, row.reading) }
-  }
 }

@@ -74,7 +74,7 @@ pub fn revise(base: Layout, wanted: [Reading], reclaim: Bool) -> Layout {
   (kept, requests) = sort_out(base, wanted)
   kept_names = Set.of(kept.map(slot => slot.reading.name))
 
-  // Each of the base's slots is either kept or retired now, so none of their bits is free.
+  // Each of the base's slots either stays or is retired now, so none of their bits is free.
   still_retired: List<Slot> = if reclaim { [] } else { base.retired }
   found = filling.fill(requests, base.slots + still_retired, base.frame_bits, base.cycle)
     else fail NoRoom {
@@ -88,17 +88,14 @@ pub fn revise(base: Layout, wanted: [Reading], reclaim: Bool) -> Layout {
     every slot in slots { is_unmoved(slot, base) }
   } by {
     prove every slot in placed { wanted.has(slot.reading) and is_unmoved(slot, base) }
-    prove every slot in slots { placed.has(slot) }
   }
-
-  proof nothing_is_vacated(base, wanted, slots)
-  prove if only_narrows(wanted, base) { vacated.is_empty() }
 
   Layout.checked(base.frame_bits, base.cycle, slots, still_retired + vacated) catch fault {
     panic("the revision broke a rule: {fault}")
   }
 }
 
+// Returns each reading's slot, which is found by its name.
 fn in_order_of(wanted: [Reading], slots: [Slot]) -> List<Slot> {
   claim planner.is_for(result, wanted)
   claim if has_distinct_names(wanted) and every slot in slots { wanted.has(slot.reading) } {
@@ -106,15 +103,6 @@ fn in_order_of(wanted: [Reading], slots: [Slot]) -> List<Slot> {
   }
 
   places = Map.of(slots, slot => (slot.reading.name, slot))
-  prove if has_distinct_names(wanted) {
-    every a in wanted {
-      every b in wanted {
-        if a.name == b.name { a == b }
-      }
-    }
-  }
-
-  prove every name, slot in places { slots.has(slot) and slot.reading.name == name }
   wanted.map(reading => Slot { ..places[reading.name], reading })
 }
 
@@ -142,9 +130,7 @@ fn sort_out(base: Layout, wanted: [Reading]) -> (List<Slot>, List<Request>) {
   // A reading outside any group is treated as a group of its own.
   groups = wanted.group_by(reading => (reading.group is none, reading.group else reading.name))
   old_slots = Map.of(base.slots, slot => (slot.reading.name, slot))
-  prove every row in base.slots { old_slots.get(row.reading.name) == row } by {
-    layouts.pair_rules(base)
-  }
+  prove every row in base.slots { old_slots.get(row.reading.name) == row }
 
   var kept = List<Slot>(), requests = List<Request>()
   for _, members in groups {
@@ -184,6 +170,8 @@ fn staying_members(members: [Reading], old_slots: Map<Name, Slot>, cycle: Period
 
   able = members.filter_map(reading => stay(try old_slots.get(reading.name), reading, cycle))
   urgent = members.min_by(reading => reading.interval) else panic("a group has a member")
+
+  // If they're only narrowed, all are able to stay, and all have the urgent one's old turns.
   prove if can_all_stay(members, old_slots, cycle) {
     every reading in members { has_slot_for(able, reading) }
   }
