@@ -31,7 +31,7 @@ It assigns bits and turns, decodes sample frames with the old decoder, and does 
     grep -v '^temp_camera,' examples/readings.csv > tmp/readings.csv
     tmp/beacon revise tmp/flight/layout.json tmp/readings.csv --out tmp/revised
 
-It writes a folder as `plan` does, and prints whether each reading was `kept`, `moved`, `added` or `dropped`:
+It writes a folder as `plan` does, and prints whether each reading was `kept`, `narrowed`, `moved`, `added` or `dropped`:
 
     reading,change
     mode,kept
@@ -39,7 +39,10 @@ It writes a folder as `plan` does, and prints whether each reading was `kept`, `
     photos,kept
     temp_camera,dropped
 
-- The frame size and the cycle stay. A reading keeps its place if its name, width and range are unchanged, and its turns meet its new interval. A group takes the turns of its first such member that suit all its members, and those in other turns move.
+- The frame size and the cycle stay. A reading keeps its place if its name and width are unchanged, its new range lies within its old one, and its turns meet its new interval. A group takes the turns of its first such member that suit all its members, and those in other turns move.
+- A reading that stays with a smaller range is `narrowed`, as battery_mv is if its high goes from 8600 to 8400. Either end may come in, down to a single value. Nothing is retired for it, and old and new stations both show a value in the new range exactly, and any other as `out_of_range`.
+- From then on, the smaller range is its range, and may be narrowed again. **Undoing a narrowing takes a new place,** as does any range that reaches past the one in the layout.
+- A narrowed reading keeps its codes. So if you raise its low, layout.c still has the earlier one, which layout.json records as the slot's `coded_from`. Don't change that by hand, or old stations will show shifted values.
 - The old place of a moved or dropped reading is *retired*. Frames carry all ones there, so an old station shows `out_of_range`. **It can't tell a retired reading from one that's out of range.**
 - layout.json remembers the retired places, through later revisions too, and an edit that puts a reading on one is refused. Don't delete or change them by hand, since `beacon` can't notice that.
 - New places come only from free bits. If it can't place every reading, it writes nothing, and names those that need places.
@@ -69,7 +72,7 @@ The exit code is 1 if the work couldn't be done, and 2 for a wrong command line.
 
 The old C code is consulted on every run too, with a table that's made from the layout in use, and not with a saved layout.c. Nothing is proved of that code, but it's proved that these checks are made in full:
 - `plan` and `revise` save, and `encode` prints, no frame until the old decoder has read back all of them, with each value that's due either exact or flagged.
-- `revise` saves nothing until the old decoder has also read its sample frames with the earlier layout's table, and shown each kept reading as it was sent, and all others as flagged.
+- `revise` saves nothing until the old decoder has also read its sample frames with the earlier layout's table, and shown each kept or narrowed reading as it was sent, and all others as flagged.
 - `compare` only reports agreement if the old encoder gave our bytes for every sample, and in every turn of the hand-made cycle. `plan` and `revise` save nothing until `compare` has passed.
 
 **Proved.**
@@ -80,6 +83,8 @@ The old C code is consulted on every run too, with a table that's made from the 
 - A planned layout has the frame size that was asked for, and all the readings that were read from the file, with their requirements unchanged.
 - A revised layout has the earlier one's frame size and cycle, and all the readings of the new list, in order and with their requirements unchanged.
 - Wherever the earlier layout's table looks in a revised frame, it finds the flag, or that frame's value of the same reading, coded as that table expects. So does any older table, across any number of revisions with no `--reclaim` or hand edit.
+- A narrowed reading is sent exactly if its value is in the new range, in the code that the earlier table expects, and as the flag if it isn't.
+- A list that differs from the layout's only by narrower ranges, in any order, is never refused for lack of room, and moves and retires nothing.
 - `plan` and `revise` hand on for saving just the layout, samples and frames that they checked, and no other command writes a file.
 - `encode`, `decode` and `revise` print and save nothing from a layout that has a saved table, unless they've read that table and it's what `table` would print. Which names have a saved table, and at what path, is only tested.
 - `table` prints the same text for a layout as `plan` hands on for layout.c.
@@ -91,7 +96,7 @@ The proofs start from what the CSV and JSON readers return, and stop at the text
 
 **Only tested.**
 - That the planner finds a layout, takes the shortest cycle that it can, and names a frame size that works. The search is bounded, so it can miss a layout that would nearly fill the frame, and the size that it names may not be the smallest. On four readings, its packing is compared with an exhaustive search. On twelve, a try may only give up at a reading that has no free place left. It also has to fill frames that are made of two bands, at any two rates up to 7.
-- Which readings `revise` keeps, that it retires nothing more than it should, and what `--reclaim` frees. Series of generated revisions are compared with a plain model, and the old decoder reads their frames with every table since the last `--reclaim`.
+- For any list that does more than narrow ranges: which readings `revise` keeps or narrows, that it retires nothing more than it should, and what `--reclaim` frees. Series of generated revisions are compared with a plain model, and the old decoder reads their frames with every table since the last `--reclaim`.
 - That `revise` finds places. If just one reading needs a place, it finds one if there is one: in its group's turns, or else at the longest period that divides the cycle and will do. With more, the search is bounded, and can miss places that exist. It's compared with an exhaustive search on one reading, and on four.
 - The C code and its glue, and that the two encoders agree beyond the samples of a run. They're compared on every value in range, in every turn, of each hand-made reading but uptime_s, which is sampled.
 - That a matching saved table is accepted, and that the table's text changes with every edit that the ground has to know of.
