@@ -1,4 +1,5 @@
 // These tests run the real main, and the real C code, on a simulated machine.
+import file_details
 import server/scenarios {
   CommandResult, check_all_or_nothing, check_concurrent, read_file, run_command, write_file,
 }
@@ -366,6 +367,26 @@ test "a layout whose name doesn't end in .json has no saved table" with scenario
     write_file(name, battery_layout(5500))
     for stem in ["a", "a.json", name] { write_file("{stem}.c", "") }
     expect use_layout(:encode, name) == CommandResult { stdout: "76c0\n" }
+  })
+}
+
+fn make_link(at: Path, target: Path) {
+  scenarios.main_host().edit_disk(disk => {
+    with Fs, Disk, FileInfo, FileControl = edit disk { file_details.make_symlink(target, at) }
+  })
+}
+
+test "a link doesn't let an edited layout send 20 for the ground to read as -10" with scenarios {
+  with_tool(() => {
+    write_file("readings.csv", header + "temp,8,1,-40,125,\n")
+    expect run_command("plan readings.csv --frame-bits 16 --out out").exit_code == 0
+    make_link("current.json", "out/layout.json")
+    write_file("log.csv", "temp\n20\n")
+    expect run_command("encode current.json log.csv") == CommandResult { stdout: "3c00\n" }
+
+    write_file("out/layout.json", saved("layout.json").replace("-40", "-10"))
+    expect run_command("encode out/layout.json log.csv") == stale_table("out/layout.c")
+    expect run_command("encode current.json log.csv") == stale_table("/here/out/layout.c")
   })
 }
 
