@@ -49,14 +49,14 @@ claim before io.write_stdout(text) {
   any cli.read<Command>(_, _, _, _, _) returned command { is_output_of(command, text) }
 }
 
-// Nothing is printed from a layout that differs from its saved table, except a new table.
+// Nothing is printed from a layout that differs from a saved table, except a new table.
 claim before io.write_stdout(_) {
   any cli.read<Command>(_, _, _, _, _) returned command {
     match command {
       :encode(file, _, _)
         | :decode(file, _)
         | :revise(file, _, _) => every layout_text.from_json returned layout {
-          agrees_with_saved_table(file, layout)
+          agrees_with_saved_tables(file, layout)
         }
       :plan(_, _) | :compare(_) => layout_text.from_json never called
       :table(_) => true
@@ -78,8 +78,10 @@ spec fn is_input(path: Path) -> Bool {
     match command {
       :plan(file, _) | :table(file) | :compare(some(file)) => path == file.path()
       :compare(none) => false
-      :encode(layout, file, _) | :decode(layout, file) | :revise(layout, file, _) =>
-        path == layout.path() or path == file.path() or saved_table_path(layout) returned some(path)
+      :encode(layout, file, _) | :decode(layout, file) | :revise(layout, file, _) => path
+          == layout.path()
+        or path == file.path()
+        or saved_table_path(layout.setting()) returned some(path)
     }
   }
 }
@@ -190,7 +192,7 @@ fn revise(layout_file: cli.File, readings_file: cli.File, options: Revise) -> Te
       and folder == options.out
       and any cross_check.check_old_station(base, layout, values, sent) returned _ {
         has_layout(layout_file, base)
-          and agrees_with_saved_table(layout_file, base)
+          and agrees_with_saved_tables(layout_file, base)
           and is_revised_from(base, readings_file, options.reclaim, layout)
           and samples.generate(layout) returned values
           and cross_check.verified_frames(layout, values, 0) returned sent
@@ -263,19 +265,30 @@ spec fn has_layout(file: cli.File, layout: Layout) -> Bool {
 
 // The same path, with .c in place of the final .json. `with_extension` would get that wrong for a
 // file that's named just .json.
-fn saved_table_path(layout_file: cli.File) -> Path? {
-  if not layout_file.text().ends_with(".json") { return none }
+fn saved_table_path(layout_path: system.Setting) -> Path? {
+  if not layout_path.ends_with(".json") { return none }
 
-  parts = layout_file.setting().split_settings(".json")
+  parts = layout_path.split_settings(".json")
   var stem = parts[0]
   for part in parts[1..parts.size - 1] { stem = "{stem}.json{part}" }
   name: system.Setting = "{stem}.c"  // A Path can't be made from an empty stem.
   "{name}"
 }
 
-// The layout's file has no saved table, or the one that it has was read, and is this layout's.
-spec fn agrees_with_saved_table(file: cli.File, layout: Layout) -> Bool {
-  if saved_table_path(file) is some(path) {
+// The layout agrees with the table beside the typed path. If that's a link to something that has a
+// path of its own, it agrees with the table there too.
+spec fn agrees_with_saved_tables(file: cli.File, layout: Layout) -> Bool {
+  agrees_with_table_beside(file.setting(), layout)
+    and (any io.stat_no_follow(path) returned stat { path == file.path() and stat?.kind != :link }
+      or io.real_path(file.path()) failed io.Error { reason: :missing, .. }
+      or any io.real_path(path) returned target {
+        path == file.path() and agrees_with_table_beside(system.any_setting(target), layout)
+      })
+}
+
+// This path has no saved table, or the one that it has was read, and is this layout's.
+spec fn agrees_with_table_beside(layout_path: system.Setting, layout: Layout) -> Bool {
+  if saved_table_path(layout_path) is some(path) {
     io.stat_no_follow(path) returned none or any io.read(from, _) returned saved {
       from == path and saved.replace("\r\n", "\n") == layout_text.to_c(layout)
     }
@@ -283,9 +296,9 @@ spec fn agrees_with_saved_table(file: cli.File, layout: Layout) -> Bool {
 }
 
 fn check_saved_table(layout_file: cli.File, layout: Layout) {
-  claim if succeeds { agrees_with_saved_table(layout_file, layout) }
+  claim if succeeds { agrees_with_saved_tables(layout_file, layout) }
 
-  path = saved_table_path(layout_file) else return
+  path = saved_table_path(layout_file.setting()) else return
   saved = {
     // A link that leads nowhere is a table that can't be read, and not a missing one.
     if io.stat_no_follow(path) is none { return }

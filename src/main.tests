@@ -390,6 +390,54 @@ test "a link doesn't let an edited layout send 20 for the ground to read as -10"
   })
 }
 
+type SavedTable = missing | matching | stale | dangling
+
+// Returns the refusal that this table calls for, if it belongs to `battery_layout(5500)`.
+fn put_table(path: Path, saved_table: SavedTable) -> CommandResult? {
+  match saved_table {
+    :missing => {}
+    :matching => write_file("{path}", battery_table(5500).replace("\n", "\r\n"))
+    :stale => {
+      write_file("{path}", battery_table(5000))
+      return stale_table("{path}")
+    }
+    :dangling => {
+      make_link(path, "nowhere")
+      return refusal("{path}: no such file or folder")
+    }
+  }
+
+  none
+}
+
+test "through links, a layout is used just if the tables at both ends allow it" with scenarios {
+  (near, far) = (each(SavedTable.all), each(SavedTable.all))
+  link: Path = if each(true, false) { "current.json" } else { "current" }
+  target: Path = if each(true, false) { "/here/g/v2.json" } else { "/here/g/v2" }
+  with_tool(() => {
+    write_file("{target}", battery_layout(5500))
+    write_file("links/between.c", battery_table(5000))  // A link on the way has no saved table.
+    make_link("links/between.json", "../last.json")
+    make_link("last.json", target)
+    make_link(link, "links/between.json")
+
+    refusals = [
+      (link, put_table("current.c", near)),
+      (target, put_table("/here/g/v2.c", far)),
+    ].filter_map(((path, outcome)) => if "{path}".ends_with(".json") { outcome } else { none })
+
+    write_file("readings.csv", header + "battery_mv,12,1,5500,8600,\n")
+    outcomes = LayoutUse.all.map(command => use_layout(command, "{link}"))
+      + [run_command("revise {link} readings.csv --out out")]
+    for outcome in outcomes {
+      expect if refusals.is_empty() { outcome.exit_code == 0 } else { outcome == refusals[0] }
+    }
+
+    expect (read_file("out/layout.json") is not none) == refusals.is_empty()
+    expect run_command("table {link}") == CommandResult { stdout: battery_table(5500) }
+  })
+}
+
 test "compare takes the students' own samples" with scenarios {
   layout = cross_check.hand_layout()
   with_tool(() => {
