@@ -10,7 +10,7 @@ None.
 4. An out-of-range value arrives as a flag, and never as some other value. A value in range arrives exactly.
 5. The old ground decoder reads every frame that we write as we meant it.
 6. On the old hand-made layout, our frames are the old encoder's, byte for byte.
-7. `encode`, `decode` and `revise` never print or save anything from a layout that differs from its saved table.
+7. `encode`, `decode` and `revise` never print or save anything from a layout that differs from a saved table, even through a symbolic link.
 8. A folder that any version of `plan` or `revise` wrote is accepted as it stands. So is any valid layout whose saved table came from `table`. The table's text therefore can't change, even in a comment.
 9. `compare` only reports agreement once every turn of the hand-made cycle has been compared.
 10. A station with the table of the layout that was revised never shows a wrong value from revised frames: each is exact or flagged. Nor does one with any earlier table, across any number of revisions without `--reclaim`.
@@ -38,8 +38,8 @@ None.
 - `revise` compares turns by the frames that they fall in, so a hand-made period needn't divide the cycle to stay. A group's kept members each keep their own period and phase, and the others get those of the member whose turns the group took.
 - When several readings need places, `revise` prefers long periods, but may give a shorter one, or miss places that exist. The members of a wholly new group needn't be side by side either.
 - If `revise` can't place them all, it names every reading that needs a place, in the list's order. An empty list or a repeated name is reported before that.
-- A fault in the layout is reported first, then one in its saved table, and then one in the samples, frames or readings.
-- The saved table is looked for beside the layout's path as it was typed, even if that's a link, and `.json` has to be in lower case. A table that's a link to nowhere is refused, as one that can't be read.
+- A fault in the layout is reported first, then one in its saved tables, and then one in the samples, frames or readings.
+- In a chain of links, only the typed path and the final file have saved tables, each if its own name ends in `.json`, in lower case. A message names the final file's table by its absolute path. A table that's a link to nowhere is refused, as one that can't be read.
 - In a file of samples, columns are found by name and others are ignored. Every reading needs a whole number that fits 64 bits in every row, even where it isn't due, or the whole file is refused. So is a file with two columns of one name.
 - In a file of samples with just one column, an empty line between the header and the last row is a missing value. Any other empty line is skipped, and gets no frame. A line of spaces is a row, and isn't empty. A refusal names the first line that's wrong.
 - `--first-frame` goes up to 4,294,967,295.

@@ -54,8 +54,9 @@ It writes a folder as `plan` does, and prints whether each reading was `kept`, `
 
 **table** prints a layout's ground table, in the text that `plan` saves as layout.c. After editing f/layout.json by hand, run `beacon table f/layout.json > f/layout.c`, and rebuild the ground station.
 
-A layout's *saved table* is the file at the same path, with `.c` in place of the final `.json`. `encode`, `decode` and `revise` print nothing and fail if it can't be read, or if its text isn't what `table` would print, with CRLF counted as LF. That check has two limits:
-- If there's no such file, or the layout's name doesn't end in `.json`, they go on without it.
+A layout's *saved table* is the file at the same path, with `.c` in place of the final `.json`. `encode`, `decode` and `revise` print nothing and fail if it can't be read, or if its text isn't what `table` would print, with CRLF counted as LF. If the layout's path is a symbolic link, the file that it finally leads to has its saved table checked too, after the one beside the link. That check has three limits:
+- If there's no such file, or the name doesn't end in `.json`, they go on without it. So they do for a layout from a pipe.
+- A copy or a hard link can't be traced to its original, so the original's table isn't checked.
 - `beacon` can't know which table a station was built with. Rebuilding it is up to you.
 
 **compare** checks that the new and the old encoder give the same bytes on the old hand-made layout (legacy/hand_table.c). It uses generated samples, or a CSV file that you name, which needs at least 8 rows, one for each turn of that layout's cycle.
@@ -86,9 +87,9 @@ The old C code is consulted on every run too, with a table that's made from the 
 - With the old table or the new one, a narrowed reading is exact if its value is in the new range, and flagged if it isn't.
 - A list that differs from the layout's only by narrower ranges, in any order, is never refused for lack of room, and moves and retires nothing.
 - `plan` and `revise` hand on for saving just the layout, samples and frames that they checked, and no other command writes a file.
-- `encode`, `decode` and `revise` print and save nothing from a layout that has a saved table, unless they've read that table and it's what `table` would print. Which names have a saved table, and at what path, is only tested.
+- `encode`, `decode` and `revise` print and save nothing from a layout until they've read each saved table that it has, beside its path or at the end of its link, and it's what `table` would print. Which names have a saved table, and at what path, is only tested.
 - `table` prints the same text for a layout as `plan` hands on for layout.c.
-- Apart from saving its folder, a command only looks at the files on its command line and, for `encode`, `decode` and `revise`, the saved table.
+- Apart from saving its folder, a command only looks at the files on its command line and, for `encode`, `decode` and `revise`, the saved tables.
 - Every field of a layout goes into layout.json's writer, and comes from its reader, unchanged.
 - `decode` fails if it reported a problem.
 

@@ -65,24 +65,39 @@ claim before io.write_stdout(_) {
 }
 
 // Only `plan` and `revise` write files.
-claim never uses files except [io.read, io.read_text, io.stat_no_follow, save_new_folder]
+claim never uses files except [
+  io.read,
+  io.read_text,
+  io.stat_no_follow,
+  io.real_path,
+  save_new_folder,
+]
+
 claim never uses save_new_folder except [plan, revise]
 
 // A command reads only its own inputs, which the limits in package.stet can't say.
 claim before io.read(path, _) { is_input(path) }
 claim before io.read_text(path, _) { is_input(path) }
 claim before io.stat_no_follow(path) { is_input(path) }
+claim before io.real_path(path) { is_input(path) }
 
 spec fn is_input(path: Path) -> Bool {
   any cli.read<Command>(_, _, _, _, _) returned command {
     match command {
       :plan(file, _) | :table(file) | :compare(some(file)) => path == file.path()
       :compare(none) => false
-      :encode(layout, file, _) | :decode(layout, file) | :revise(layout, file, _) => path
-          == layout.path()
-        or path == file.path()
-        or saved_table_path(layout.setting()) returned some(path)
+      :encode(layout, file, _) | :decode(layout, file) | :revise(layout, file, _) =>
+        path == layout.path() or path == file.path() or is_saved_table(path, layout)
     }
+  }
+}
+
+spec fn is_saved_table(path: Path, layout_file: cli.File) -> Bool {
+  any saved_table_path(beside) returned found {
+    found == path
+      and (beside == layout_file.setting() or any io.real_path(link) returned target {
+        link == layout_file.path() and beside == target
+      })
   }
 }
 
@@ -205,7 +220,7 @@ fn revise(layout_file: cli.File, readings_file: cli.File, options: Revise) -> Te
   }
 
   base = load(layout_file, layout_text.from_json)
-  check_saved_table(layout_file, base)
+  check_saved_tables(layout_file, base)
   layout = load(readings_file, text => {
     wanted = readings.parse(text)
     if wanted.is_empty() { fail PlanError.no_readings }
@@ -295,10 +310,25 @@ spec fn agrees_with_table_beside(layout_path: system.Setting, layout: Layout) ->
   }
 }
 
-fn check_saved_table(layout_file: cli.File, layout: Layout) {
+fn check_saved_tables(layout_file: cli.File, layout: Layout) {
   claim if succeeds { agrees_with_saved_tables(layout_file, layout) }
 
-  path = saved_table_path(layout_file.setting()) else return
+  check_table_beside(layout_file.setting(), layout)
+  target = link_end(layout_file.path()) catch e { fail Failure { message: "{e.unquoted()}" } }
+  if target is some(path) { check_table_beside(system.any_setting(path), layout) }
+}
+
+// Returns the path that a symbolic link finally leads to. A link to a pipe, such as /dev/stdin may
+// be, leads to none.
+fn link_end(path: Path) -> Text? {
+  if io.stat_no_follow(path)?.kind != :link { return none }
+  io.real_path(path) catch io.Error { reason: :missing, .. } { return none }
+}
+
+fn check_table_beside(layout_path: system.Setting, layout: Layout) {
+  claim if succeeds { agrees_with_table_beside(layout_path, layout) }
+
+  path = saved_table_path(layout_path) else return
   saved = {
     // A link that leads nowhere is a table that can't be read, and not a missing one.
     if io.stat_no_follow(path) is none { return }
@@ -330,7 +360,7 @@ fn encode(layout_file: cli.File, samples_file: cli.File, options: Encode) -> Tex
   }
 
   layout = load(layout_file, layout_text.from_json)
-  check_saved_table(layout_file, layout)
+  check_saved_tables(layout_file, layout)
   values = load(samples_file, text => samples.from_csv(layout, text))
   frames.to_hex(cross_check.verified_frames(layout, values, options.first_frame))
 }
@@ -341,7 +371,7 @@ fn decode(layout_file: cli.File, log_file: cli.File) {
   }
 
   layout = load(layout_file, layout_text.from_json)
-  check_saved_table(layout_file, layout)
+  check_saved_tables(layout_file, layout)
   log = io.read(log_file.path()) catch e { fail Failure { message: "{e.unquoted()}" } }
   report = ground.decode_log(layout, log)
   io.write_stdout(report.csv)

@@ -76,13 +76,16 @@ narrow_and_try() {
 
 narrow_and_try flight "$project/examples/readings.csv" 22
 
-# Expects encode to refuse the folder `edited`, with $1 in its message.
+# Expects encode to refuse the folder `edited`, even through a link, with $1 in its message.
+ln -s edited/layout.json current.json
 expect_refusal() {
-  status=0
-  "$PROGRAM" encode edited/layout.json battery.csv > encoded 2> message || status=$?
-  test "$status" = 1
-  test ! -s encoded
-  grep -q "edited/layout.c: $1" message
+  for layout in edited/layout.json current.json; do
+    status=0
+    "$PROGRAM" encode "$layout" battery.csv > encoded 2> message || status=$?
+    test "$status" = 1
+    test ! -s encoded
+    grep -q "edited/layout.c: $1" message
+  done
 }
 
 # An edited layout is refused until its table is written again, and then the ground reads it right.
@@ -98,6 +101,10 @@ expect_refusal "it doesn't match"
 (cd flight && "$PROGRAM" encode ../edited/layout.json ../battery.csv) > encoded
 build_station edited/layout.c
 ./station < encoded | grep -qx '1,0,battery_mv,7400'
+
+# It's accepted through a link too, and from a pipe, whose name is a link that leads to no path.
+"$PROGRAM" encode current.json battery.csv | cmp - encoded
+cat edited/layout.json | "$PROGRAM" encode /dev/stdin battery.csv | cmp - encoded
 
 # A link that leads nowhere doesn't count as having no table.
 ln -sf moved.c edited/layout.c
