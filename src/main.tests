@@ -142,6 +142,42 @@ test "a lone reading's missing sample doesn't send the later ones a frame early"
   })
 }
 
+fn open_quote(file: Str, line: Int) -> CommandResult {
+  refusal("{file}: a quote isn't closed, on line {line}")
+}
+
+test "ditto marks among the samples are refused, and quotes within a line aren't" with scenarios {
+  with_tool(() => {
+    write_file("readings.csv", header + "a,8,1,0,200,\nb,8,1,0,200,\n")
+    expect run_command("plan readings.csv --frame-bits 16 --out out").exit_code == 0
+
+    write_file("log.csv", [`a,b,note`, `1,2,"`, `3,4,"`, `5,6,x`, ""].join("\n"))
+    expect run_command("encode out/layout.json log.csv") == open_quote("log.csv", 2)
+    write_file("log.csv", [`a,b,note`, `1,2,x`, "", `3,4,"two`, `lines"`, ""].join("\r\n"))
+    expect run_command("encode out/layout.json log.csv") == open_quote("log.csv", 4)
+
+    lines = [`a,"b",note`, `1,2,"sun, then shade"`, `3,4,""""`, `"5",201,"a 3"" panel"`]
+    write_file("log.csv", lines.join("\r\n"))
+    expect run_command("encode out/layout.json log.csv")
+      == CommandResult { stdout: "0102\n0304\n05ff\n" }
+  })
+}
+
+test "ditto marks don't make plan leave a reading out, or revise drop it" with scenarios {
+  with_tool(() => {
+    marked = header.replace("\n", ",note\n")
+      + [`a,8,1,0,200,,on the bus`, `b,8,1,0,200,,"`, `c,8,1,0,200,,"`, ""].join("\n")
+    write_file("readings.csv", marked.replace(`"`, ""))
+    expect run_command("plan readings.csv --frame-bits 24 --out a").exit_code == 0
+
+    write_file("readings.csv", marked)
+    for command in ["plan readings.csv --frame-bits 24", "revise a/layout.json readings.csv"] {
+      expect run_command("{command} --out out") == open_quote("readings.csv", 3)
+      expect read_file("out/layout.json") is none
+    }
+  })
+}
+
 test "encode refuses a layout that was edited to break a rule" with scenarios {
   with_tool(() => {
     expect run_command(plan_command).exit_code == 0
