@@ -1,3 +1,5 @@
+import ./notes { Note }
+
 const header = "name,width,interval,low,high,group\n"
 
 fn problem_in(text: Str) -> Text {
@@ -49,4 +51,20 @@ test "a reading that makes no sense is refused, with its line" {
 
 test "a misspelled group column doesn't silently break up the groups" {
   expect problem_in("name,width,interval,low,high,Groups\na,4,1,0,1,imu").contains("group")
+}
+
+test "whatever the notes, each line is a reading, or the first wrong line is named" {
+  column = [each(Note.all), each(Note.all), each(Note.all), each(Note.all)]
+  for text in notes.files([header.trim(), "a,2,1,0,1,", "b,2,1,0,1,", "c,2,1,0,1,"], column) {
+    if notes.first_wrong_line(column) is some(wrong) {
+      expect notes.refused_line(() => { _ = parse(text) }) == wrong
+    } else {
+      expect parse(text).map(reading => reading.name) == ["a", "b", "c"]
+    }
+  }
+}
+
+test "a wrong reading is named before a later quote that isn't closed" {
+  expect problem_in(header + "a,0,1,0,1,\nb,2,1,0,1,\"\nc,2,1,0,1,\"\n")
+    == "width: must be 1 to 32, on line 2"
 }

@@ -1,4 +1,5 @@
 import ./layouts { Slot }
+import ./notes { Note }
 
 fn values_sent(low: Int, high: Int) -> List<Int> {
   reading = Reading { name: "a", width: 4, interval: 3, low, high }
@@ -85,4 +86,15 @@ test "a missing value is named before a later row that isn't valid CSV" {
   row = each("3,4", "\"3", "3\"", "3\r4")
   expect from_csv(just_a(), "a\n1\n\n{row}\n") fails SampleError.not_a_number(3, "a")
   expect from_csv(just_a(), "a\n{row}\n\n1\n") fails csv.ParseError { line: 2, .. }
+}
+
+test "whatever the notes, each line is a sample, or the first wrong line is named" {
+  column = [each(Note.all), each(Note.all), each(Note.all), each(Note.all)]
+  for text in notes.files(["a,b", "1,2", "3,4", "5,6"], column) {
+    if notes.first_wrong_line(column) is some(wrong) {
+      expect notes.refused_line(() => { _ = from_csv(a_and_b(), text) }) == wrong
+    } else {
+      expect from_csv(a_and_b(), text) == [[1, 2], [3, 4], [5, 6]]
+    }
+  }
 }
