@@ -18,6 +18,7 @@ None.
 12. A revised layout keeps every rule that a planned one does, with the new list's requirements unchanged. Its frame size and cycle stay, and no kept or narrowed reading moves.
 13. A narrowed reading arrives exactly when its value is in the new range, and as the flag when it isn't.
 14. A list that differs from the layout's only by narrower ranges is never refused for lack of room, and moves and retires nothing.
+15. No line of samples or readings is ever swallowed by another.
 
 ## Other rules
 - The format is the old one in legacy/beacon.h, with its limits: 2,048 bits in a frame, 256 frames in a cycle and 32 bits in a reading.

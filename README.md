@@ -61,6 +61,8 @@ A layout's *saved table* is the file at the same path, with `.c` in place of the
 
 **compare** checks that the new and the old encoder give the same bytes on the old hand-made layout (legacy/hand_table.c). It uses generated samples, or a CSV file that you name, which needs at least 8 rows, one for each turn of that layout's cycle.
 
+In any file of samples or readings, **a quoted cell has to close on the line where it opens,** even in the header or a column that's ignored. Otherwise the file is refused, since a note of two lines can't be told from two ditto marks (`"`), which would swallow a row.
+
 The exit code is 1 if the work couldn't be done, and 2 for a wrong command line.
 
 ## How sure it is
@@ -102,7 +104,7 @@ The proofs start from what the CSV and JSON readers return, and stop at the text
 - The C code and its glue, and that the two encoders agree beyond the samples of a run. They're compared on every value in range, in every turn, of each hand-made reading but uptime_s, which is sampled.
 - That a matching saved table is accepted, and that the table's text changes with every edit that the ground has to know of.
 - That the generated samples reach both ends of every range.
-- Reading the CSV files (including their empty lines), the text of the saved files and the reports, and what `decode` prints. layout.c is linked into a plain C ground station, which has to print the same.
+- Reading the CSV files (including their empty lines, and that no line is swallowed by another), the text of the saved files and the reports, and what `decode` prints. layout.c is linked into a plain C ground station, which has to print the same.
 - That the folder appears whole or not at all, and the exit codes.
 
 One test also takes generated readings through `plan`, `encode` and `decode`, and judges what arrives without looking at the layout.

@@ -1,6 +1,7 @@
 // What the students ask for of each sensor reading.
 import csv
 import json { Json }
+import ./quotes
 
 // A name goes into C source and CSV as it is, so it has nothing that would need escaping.
 const name_characters = ascii_set_where(c => c is 'a'..='z' | 'A'..='Z' | '0'..='9' | '_')
@@ -55,5 +56,5 @@ pub fn lone_groups(readings: [Reading]) -> List<Name> {
 
 // Reads a CSV file whose columns are named after Reading's fields.
 pub fn parse(text: Str) -> List<Reading> {
-  csv.decode<Reading>(text, ',', csv.RecordOptions { trim_cells: true })
+  csv.decode<Reading>(quotes.cut_at_open_quote(text), ',', csv.RecordOptions { trim_cells: true })
 }

@@ -2,6 +2,7 @@
 import csv
 import ./frames { Sample }
 import ./layouts { Layout }
+import ./quotes
 import ./readings { Name, Reading }
 
 const probe_count = 6
@@ -54,7 +55,8 @@ SampleError is Shown {
   }
 }
 
-pub fn from_csv(layout: Layout, text: Str) -> List<Sample> {
+pub fn from_csv(layout: Layout, contents: Str) -> List<Sample> {
+  text = quotes.cut_at_open_quote(contents)
   has_one_column = csv.named_reader(text, ',').names.size == 1
   if has_one_column { read_rows(layout, keep_empty_rows(text)) } else { read_rows(layout, text) }
 }

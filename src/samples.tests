@@ -59,7 +59,7 @@ table Cell       | written: Str | value: Int? {
   empty          | ""           | none
   plain          | "1"          | 1
   padded         | " 2 "        | 2
-  over_lines     | "\"\n\n3\""  | 3
+  quoted         | "\"3\""      | 3
   spaces         | " "          | none
   quoted_nothing | "\"\""       | none
   word           | "x"          | none
@@ -67,7 +67,7 @@ table Cell       | written: Str | value: Int? {
 
 test "in one column, each value keeps its row's frame, or the first row without one is named" {
   cells = [each(Cell.all), each(Cell.all), each(Cell.all), each(Cell.all)]
-  for start in ["a\n", "\n\na\n", "\u{feff}\n\na\n", "\u{feff}\"a\n\n\"\n"] {
+  for start in ["a\n", "\n\na\n", "\u{feff}\n\na\n", "\u{feff}\"a\"\n"] {
     rows = cells[..(cells.find_last_where(cell => cell is not :empty) else -1) + 1]
     lines = cells.map(cell => "{cell.written}\n")
     lf = start + lines.join("")
@@ -83,7 +83,7 @@ test "in one column, each value keeps its row's frame, or the first row without 
 }
 
 test "a missing value is named before a later row that isn't valid CSV" {
-  row = each("3,4", "\"3", "3\"", "3\r4")
+  row = each("3,4", "\"3", "3\"", "3\r4", "\"\n\n3\"")
   expect from_csv(just_a(), "a\n1\n\n{row}\n") fails SampleError.not_a_number(3, "a")
   expect from_csv(just_a(), "a\n{row}\n\n1\n") fails csv.ParseError { line: 2, .. }
 }
