@@ -68,6 +68,16 @@ test "mistakes in the readings or the command line are reported" with scenarios 
   })
 }
 
+test "a repeated name is reported, whatever the frame size" with scenarios {
+  frame_bits = each(1, 16, 24, 2048)
+  more = List.filled_by(each(0, 65), i => "r{i},32,1,0,1,\n").join("")  // 65 fit no frame.
+  with_tool(() => {
+    write_file("readings.csv", header + "mode,8,1,0,5,\nvolt,8,1,0,200,\n{more}mode,8,1,0,5,\n")
+    expect run_command("plan readings.csv --frame-bits {frame_bits} --out out")
+      == refusal("readings.csv: two readings are named mode")
+  })
+}
+
 test "an earlier layout is never replaced" with scenarios {
   with_tool(() => {
     expect run_command(plan_command).exit_code == 0
