@@ -25,6 +25,8 @@ pub spec fn is_for(slots: [Slot], wanted: [Reading]) -> Bool {
 
 // Returns a size above `too_few` for which `plan` succeeds, as small as bisection can find.
 pub fn bits_that_suffice(wanted: [Reading], too_few: FrameBits) -> FrameBits? {
+  claim if succeeds and result is some(bits) { (plan(wanted, bits) catch _ { none }) is not none }
+
   blocks = Grouped.of(wanted).blocks
   if search(blocks, max_frame_bits) is none { return none }
 
