@@ -84,6 +84,7 @@ The old C code is consulted on every run too, with a table that's made from the 
 - `encode` prints a line of hex for each row that it read, in order, and counts the frames on from `--first-frame`.
 - Wherever the ground starts to listen in such a run, each reading comes within its interval, if the radio loses no frame. That holds across two files too, if the second one's `--first-frame` carries on from the first. Giving the right number is up to you.
 - A planned layout has the frame size that was asked for, and all the readings that were read from the file, with their requirements unchanged.
+- `plan` refuses a repeated name whatever the frame size, and finds a layout in any frame size that it names.
 - A revised layout has the earlier one's frame size and cycle, and all the readings of the new list, in order and with their requirements unchanged.
 - Read with the table of the layout that was revised, each value in a revised frame is exact or flagged. That holds for older tables too, if each revision since started from the one before, with no `--reclaim` or hand edit. It doesn't hold for a new table and old frames, so change the satellite's layout before you rebuild a station.
 - With the old table or the new one, a narrowed reading is exact if its value is in the new range, and flagged if it isn't.
@@ -98,7 +99,7 @@ The old C code is consulted on every run too, with a table that's made from the 
 The proofs start from what the CSV and JSON readers return, and stop at the text that's handed over to be printed or saved. Where they speak of reading with a table, they mean the layout's numbers: that layout.c has those numbers is only tested. They don't say that a command succeeds, or that it never panics.
 
 **Only tested.**
-- That the planner finds a layout, takes the shortest cycle that it can, and names a frame size that works. The search is bounded, so it can miss a layout that would nearly fill the frame, and the size that it names may not be the smallest. On four readings, its packing is compared with an exhaustive search. On twelve, it's tested to overlook no free place. It also has to fill a frame that's split between readings of two intervals, for any two up to 7.
+- That the planner finds a layout, and takes the shortest cycle that it can. The search is bounded, so it can miss a layout that would nearly fill the frame, and the size that it names may not be the smallest. On four readings, its packing is compared with an exhaustive search. On twelve, it's tested to overlook no free place. It also has to fill a frame that's split between readings of two intervals, for any two up to 7.
 - For any list that does more than narrow ranges: which readings `revise` keeps or narrows, that it retires nothing more than it should, and what `--reclaim` frees. Series of generated revisions are compared with a plain model, and the old decoder reads their frames with every table since the last `--reclaim`.
 - That `revise` finds places. If just one reading needs a place, it finds one if there's room in its group's turns or, where those aren't fixed, at a period that divides the cycle, and takes the longest that will do. It tries no other periods. With more readings, the search is bounded, and can miss places that exist. It's compared with an exhaustive search on one reading, and on four.
 - The C code and its glue, and that the two encoders agree beyond the samples of a run. They're compared on every value in range, in every turn, of each hand-made reading but uptime_s, which is sampled.

@@ -186,6 +186,26 @@ Fault is Shown {
   }
 }
 
+pub spec fn has_distinct_names(wanted: [Reading]) -> Bool {
+  every i in 0..wanted.size {
+    every j in 0..i { wanted[i].name != wanted[j].name }
+  }
+}
+
+pub fn check_names(wanted: [Reading]) {
+  claim succeeds == has_distinct_names(wanted)
+
+  var seen = Set<Name>()
+  for i, reading in wanted {
+    invariant every name in seen {
+      any j in 0..i { wanted[j].name == name }
+    }
+
+    if seen.has(reading.name) { fail Fault.repeated(reading.name) }
+    seen.add(reading.name)
+  }
+}
+
 pub fn Layout.checked(
   frame_bits: FrameBits,
   cycle: Period,

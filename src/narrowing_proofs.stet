@@ -31,12 +31,6 @@ spec fn is_narrowing_of(reading: Reading, was: Reading) -> Bool {
     and reading.high <= was.high
 }
 
-spec fn has_distinct_names(wanted: [Reading]) -> Bool {
-  every i in 0..wanted.size {
-    every j in 0..i { wanted[i].name != wanted[j].name }
-  }
-}
-
 // The list has just the base's readings, in any order, and any of them may have a narrower range.
 spec fn only_narrows(wanted: [Reading], base: Layout) -> Bool {
   has_distinct_names(wanted)

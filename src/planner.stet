@@ -11,10 +11,11 @@ pub fn plan(wanted: [Reading], frame_bits: FrameBits) -> Layout? {
     layout.frame_bits == frame_bits and is_for(layout.slots, wanted)
   }
 
+  claim succeeds == layouts.has_distinct_names(wanted)
+
   grouped = Grouped.of(wanted)
   (cycle, places) = try search(grouped.blocks, frame_bits)
   Layout.checked(frame_bits, cycle, grouped.slots(wanted, cycle, places)) catch fault {
-    if fault is :repeated(_) { fail fault }
     panic("the planner broke a rule: {fault}")
   }
 }
@@ -25,7 +26,11 @@ pub spec fn is_for(slots: [Slot], wanted: [Reading]) -> Bool {
 
 // Returns a size above `too_few` for which `plan` succeeds, as small as bisection can find.
 pub fn bits_that_suffice(wanted: [Reading], too_few: FrameBits) -> FrameBits? {
-  claim if succeeds and result is some(bits) { (plan(wanted, bits) catch _ { none }) is not none }
+  // In the size that's named, `plan` neither refuses the list nor fails to find a layout.
+  claim succeeds == layouts.has_distinct_names(wanted)
+  claim if succeeds and result is some(bits) {
+    if plan(wanted, bits) returns found { found is not none }
+  }
 
   blocks = Grouped.of(wanted).blocks
   if search(blocks, max_frame_bits) is none { return none }
@@ -53,7 +58,10 @@ fn search(blocks: [Block], frame_bits: FrameBits) -> (Period, List<Place>)? {
 type Grouped { blocks: List<Block>, members: List<Member> }
 data Member { block: Size, offset: Size }
 
+// Fails if a name is repeated, since no frame size would help then.
 fn Grouped.of(wanted: [Reading]) -> Grouped {
+  layouts.check_names(wanted)
+
   var blocks = List<Block>(), members = List<Member>(), block_of_group = Map<Name, Size>()
   for reading in wanted {
     at = if reading.group is some(group) {

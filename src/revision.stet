@@ -5,7 +5,8 @@ part narrowing_proofs
 import ./filling { Request, Turns }
 import ./frames { holds, is_encoding, is_flagged }
 import ./layouts {
-  Fault, Layout, Period, Slot, have_same_turns, is_never_late, recurs_in_time, travel_together,
+  Layout, Period, Slot, has_distinct_names, have_same_turns, is_never_late, recurs_in_time,
+  travel_together,
 }
 import ./planner
 import ./readings { Name, Reading }
@@ -70,7 +71,7 @@ pub fn revise(base: Layout, wanted: [Reading], reclaim: Bool) -> Layout {
       and result.retired == if reclaim { [] } else { base.retired }
   }
 
-  check_names(wanted)
+  layouts.check_names(wanted)
   (kept, requests) = sort_out(base, wanted)
   kept_names = Set.of(kept.map(slot => slot.reading.name))
 
@@ -104,20 +105,6 @@ fn in_order_of(wanted: [Reading], slots: [Slot]) -> List<Slot> {
 
   places = Map.of(slots, slot => (slot.reading.name, slot))
   wanted.map(reading => Slot { ..places[reading.name], reading })
-}
-
-fn check_names(wanted: [Reading]) {
-  claim if has_distinct_names(wanted) { succeeds }
-
-  var seen = Set<Name>()
-  for i, reading in wanted {
-    invariant every name in seen {
-      any j in 0..i { wanted[j].name == name }
-    }
-
-    if seen.has(reading.name) { fail Fault.repeated(reading.name) }
-    seen.add(reading.name)
-  }
 }
 
 // Returns the slots of the readings that are kept or narrowed, and requests for all the others.
