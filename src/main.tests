@@ -50,6 +50,25 @@ test "a frame that's too small is refused, with a size that would do" with scena
   })
 }
 
+test "wide readings share their bits, even if their turns have to interlock" with scenarios {
+  set_time_limit(120s)  // A refusal searches in full at several sizes.
+  (intervals, needed) = each(
+    (List.filled(1, 3) + List.filled(5, 8), 35),
+    (List.filled(8, 16) + List.filled(10, 20), 39),
+  )
+
+  with_tool(() => {
+    rows = List.filled_by(intervals.size, i => "r{i},32,{intervals[i]},0,1000,\n")
+    write_file("r.csv", header + rows.join(""))
+    for bits in [64, needed] {
+      expect run_command("plan r.csv --frame-bits {bits} --out in_{bits}").exit_code == 0
+    }
+
+    expect run_command("plan r.csv --frame-bits {needed - 1} --out out")
+      == refusal("r.csv: found no layout in {needed - 1} bits, but {needed} would do")
+  })
+}
+
 test "readings that fit no frame are refused, with no size" with scenarios {
   with_tool(() => {
     write_file("readings.csv", header + List.filled_by(65, i => "r{i},32,1,0,1,\n").join(""))
