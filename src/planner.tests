@@ -1,3 +1,4 @@
+import random
 import ./cross_check
 import ./legacy { Legacy }
 import ./samples
@@ -101,4 +102,66 @@ test "some readings fit no frame" {
 
 test "a repeated name is the user's mistake, and not a panic" {
   expect plan([reading("a", 4, 1), reading("a", 4, 1)], 8) fails :repeated("a")
+}
+
+// A layout that's written without the planner, in which all the readings are in the same bits.
+data Lane { cycle: Period, turns: List<(Period, layouts.Turn)> }
+
+// Expects `plan` to fit the lane's readings, in any order, beside one that's in every frame.
+fn expect_as_tight_as(lane: Lane, width: WideWidth, spare: Few, seed: u64) {
+  offset = counter_bits(lane.cycle)
+  var slots = List.filled_by(lane.turns.size, i => {
+    (period, phase) = lane.turns[i]
+    Slot { reading: reading("r{i}", width, period), offset, period, phase }
+  })
+
+  slots.push(Slot { reading: reading("mode", 3, 1), offset: offset + width, period: 1, phase: 0 })
+
+  var rng = random.new(seed)
+  rng.shuffle(edit slots)
+  by_hand = Layout.checked(offset + width + 3, lane.cycle, slots)
+  expect plan(by_hand.slots.map(slot => slot.reading), by_hand.frame_bits + spare) is not none
+}
+
+type WideWidth = Int where 8 <= it <= 32
+type Few = Int where 0 <= it <= 3
+type Factor = Int where 1 <= it <= 6
+
+test "slow readings fill every turn that fast ones leave, if the cycle cuts their period short" (
+  fast: Factor,
+  rounds: Factor,
+  tail: Factor,
+  cut: Factor,
+  width: WideWidth,
+  spare: Few,
+  seed: u64,
+) {
+  set_time_limit(5m)  // The first search fails in full before the second starts.
+  period = fast + tail + cut
+  var lane = Lane { cycle: rounds * period + fast + tail, turns: [] }
+  for turn in 0..lane.cycle {
+    if turn < fast { lane.turns.push((period, turn)) }
+    if turn % period >= fast { lane.turns.push((lane.cycle, turn)) }
+  }
+
+  expect_as_tight_as(lane, width, spare, seed)
+}
+
+test "two intervals with a common factor fill every turn between them" (
+  factors: [Factor; 2],
+  is_first: [Bool; 6],
+  common: Factor,
+  width: WideWidth,
+  spare: Few,
+  seed: u64,
+) {
+  set_time_limit(5m)  // The first search fails in full before the second starts.
+  (first, second) = (common * (factors[0] + 1), common * factors[1])
+  var lane = Lane { cycle: first * second / common, turns: [] }
+  for turn in 0..lane.cycle {
+    period = if is_first[turn % common] { first } else { second }
+    if turn < period { lane.turns.push((period, turn)) }
+  }
+
+  expect_as_tight_as(lane, width, spare, seed)
 }
