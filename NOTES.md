@@ -19,15 +19,16 @@ None.
 13. A narrowed reading arrives exactly when its value is in the new range, and as the flag when it isn't.
 14. A list that differs from the layout's only by narrower ranges is never refused for lack of room, and moves and retires nothing.
 15. No line of samples or readings is ever swallowed by another.
+16. Any frame size that `plan` names does work.
 
 ## Other rules
 - The format is the old one in legacy/beacon.h, with its limits: 2,048 bits in a frame, 256 frames in a cycle and 32 bits in a reading.
 - A field of all ones is the out-of-range flag, so an on/off reading takes 2 bits, and 0 to 4095 takes 13. The flag doesn't say which end of the range was passed.
 - A rate is an interval in frames: 4 means at least once in any 4 frames in a row.
 - A reading has one position, one period and one phase.
-- The planner's search is bounded, and may miss a layout that would nearly fill the frame.
-- `plan` takes the shortest cycle that it can fit, so a reading may come more often than was asked. A group comes as often as its most urgent reading needs.
-- The same readings and frame size always give the same layout from one version of `beacon`. Another version may choose differently, so keep the saved folder.
+- The planner's search is bounded, and may miss a layout even if it leaves much of the frame free. README.md says which kinds.
+- `plan` takes the shortest cycle that its first search can fit, and only if there's none, the shortest that its second can. So a reading may come more often than was asked. A group comes as often as its most urgent reading needs.
+- The same readings and frame size always give the same layout. The second search changes none that the first can find, but another version of `beacon` may choose differently, so keep the saved folder.
 - If `plan` finds no layout, it writes nothing, and names a frame size that would do if it finds one.
 - `plan` only writes to a folder that's new or empty, since an old one may hold the layout that's in orbit.
 - `plan` refuses an empty list of readings, or a repeated name, whatever the frame size. A group with one reading only gets a warning.

@@ -26,6 +26,12 @@ It assigns bits and turns, decodes sample frames with the old decoder, and does 
 - layout.c, the same table for the ground station to link with legacy/decoder.c
 - samples.csv and frames.hex, in which every reading sends both ends of its range, and values beyond them
 
+If it finds no layout, it names a frame size that will do. **A refusal doesn't prove that no layout exists,** and the size that it names may not be the smallest. It first tries periods that divide the cycle, and if that fails, any period, but both searches are bounded. They can miss:
+- A layout in which readings take nearly every turn of the same bits, mostly with three or more different intervals. That can cost a whole reading's width, however empty the rest of the frame is. For example, 32-bit readings at intervals of 7 (one), 10 (seven) and 19 (two) fit in 37 bits, but `plan` refuses 64.
+- The best layout for a long list of mixed widths and intervals, even one that leaves a good part of its bits free. For such a list, a size that works is no promise that every larger one will.
+
+A layout.json that you write by hand is accepted if it keeps the rules.
+
 **revise** fits a whole new list of readings into a layout that's already in orbit, so that ground stations can be rebuilt one at a time. To drop a failed sensor:
 
     grep -v '^temp_camera,' examples/readings.csv > tmp/readings.csv
@@ -99,7 +105,7 @@ The old C code is consulted on every run too, with a table that's made from the 
 The proofs start from what the CSV and JSON readers return, and stop at the text that's handed over to be printed or saved. Where they speak of reading with a table, they mean the layout's numbers: that layout.c has those numbers is only tested. They don't say that a command succeeds, or that it never panics.
 
 **Only tested.**
-- That the planner finds a layout, and takes the shortest cycle that it can. The search is bounded, so it can miss a layout that would nearly fill the frame, and the size that it names may not be the smallest. On four readings, its packing is compared with an exhaustive search. On twelve, it's tested to overlook no free place. It also has to fill a frame that's split between readings of two intervals, for any two up to 7.
+- That the planner finds a layout, which it doesn't always do, and that each search takes the shortest cycle that it can. On four readings, the first search is compared with an exhaustive one over periods that divide the cycle. On twelve, it's tested to overlook no free place at such a period. It also has to fill a frame that's split between readings of two intervals, for any two up to 7. The second is compared with an exhaustive search on readings of one width and two intervals in the same bits, for cycles up to 10. Together they have to match generated layouts in which two intervals fill every turn.
 - For any list that does more than narrow ranges: which readings `revise` keeps or narrows, that it retires nothing more than it should, and what `--reclaim` frees. Series of generated revisions are compared with a plain model, and the old decoder reads their frames with every table since the last `--reclaim`.
 - That `revise` finds places. If just one reading needs a place, it finds one if there's room in its group's turns or, where those aren't fixed, at a period that divides the cycle, and takes the longest that will do. It tries no other periods. With more readings, the search is bounded, and can miss places that exist. It's compared with an exhaustive search on one reading, and on four.
 - The C code and its glue, and that the two encoders agree beyond the samples of a run. They're compared on every value in range, in every turn, of each hand-made reading but uptime_s, which is sampled.

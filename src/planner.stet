@@ -2,9 +2,10 @@
 import ./layouts { FrameBits, Layout, Period, Slot, counter_bits, max_cycle, max_frame_bits }
 import ./packing { Block, Place }
 import ./readings { Name, Reading }
+import ./weaving
 
 // Returns the layout with the shortest cycle that it finds, so spare bits make readings come
-// sooner.
+// sooner. Weaving is only a last resort, so that it changes no layout that packing can find.
 pub fn plan(wanted: [Reading], frame_bits: FrameBits) -> Layout? {
   // No reading is dropped, and none has its requirements eased to make it fit.
   claim if succeeds and result is some(layout) {
@@ -14,7 +15,8 @@ pub fn plan(wanted: [Reading], frame_bits: FrameBits) -> Layout? {
   claim succeeds == layouts.has_distinct_names(wanted)
 
   grouped = Grouped.of(wanted)
-  (cycle, places) = try search(grouped.blocks, frame_bits)
+  (cycle, places) =
+    try (pack(grouped.blocks, frame_bits) else weaving.weave(grouped.blocks, frame_bits))
   Layout.checked(frame_bits, cycle, grouped.slots(wanted, cycle, places)) catch fault {
     panic("the planner broke a rule: {fault}")
   }
@@ -33,18 +35,26 @@ pub fn bits_that_suffice(wanted: [Reading], too_few: FrameBits) -> FrameBits? {
   }
 
   blocks = Grouped.of(wanted).blocks
-  if search(blocks, max_frame_bits) is none { return none }
+  packed = bisect(too_few, max_frame_bits + 1, bits => pack(blocks, bits) is not none)
+  FrameBits.of(bisect(too_few, packed, bits => weaving.weave(blocks, bits) is not none))
+}
 
-  var low: FrameBits = too_few, high: FrameBits = max_frame_bits
+// Looks for a small size that fits, strictly between the two. It tries the largest first, and
+// returns `limit` if even that doesn't fit.
+fn bisect(too_few: FrameBits, limit: Int, fits: fn(FrameBits) -> Bool) -> Int {
+  require limit <= max_frame_bits + 1
+  claim result == limit or (too_few < result < limit and fits(result))
+
+  var low: Int = too_few, high = limit, middle = limit - 1
   while high - low > 1 {
+    if fits(middle) { high = middle } else { low = middle }
     middle = (low + high) / 2
-    if search(blocks, middle) is none { low = middle } else { high = middle }
   }
 
   high
 }
 
-fn search(blocks: [Block], frame_bits: FrameBits) -> (Period, List<Place>)? {
+fn pack(blocks: [Block], frame_bits: FrameBits) -> (Period, List<Place>)? {
   for cycle in 1..=max_cycle {
     room = try Size.of(frame_bits - counter_bits(cycle))
     if packing.pack(blocks, cycle, room) is some(places) { return (cycle, places) }

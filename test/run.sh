@@ -45,6 +45,9 @@ cmp heard decoded
 "$PROGRAM" plan "$project/examples/readings.csv" --frame-bits 64 --out again > /dev/null
 diff -r flight again
 
+# Earlier versions gave the example this very table.
+test "$(cksum < flight/layout.c)" = '803515026 1195'
+
 # Once a sensor is dropped, a station that wasn't rebuilt shows it as flagged, and the rest as before.
 grep -v '^temp_camera,' "$project/examples/readings.csv" > fewer.csv
 "$PROGRAM" revise flight/layout.json fewer.csv --out revised > report
@@ -109,6 +112,14 @@ cat edited/layout.json | "$PROGRAM" encode /dev/stdin battery.csv | cmp - encode
 # A link that leads nowhere doesn't count as having no table.
 ln -sf moved.c edited/layout.c
 expect_refusal 'no such file'
+
+# These only fit with a period of 3 in a cycle of 8.
+{
+  echo name,width,interval,low,high,group
+  echo fast,32,3,0,1000,
+  seq 5 | sed 's/.*/slow&,32,8,0,1000,/'
+} > six.csv
+plan_and_try six.csv 35 six
 
 # These fill every bit of the largest frame, over the longest cycle.
 {
