@@ -313,6 +313,13 @@ spec fn agrees_with_table_beside(layout_path: system.Setting, layout: Layout) ->
 fn check_saved_tables(layout_file: cli.File, layout: Layout) {
   claim if succeeds { agrees_with_saved_tables(layout_file, layout) }
 
+  // These, and the like ones below, make the rules about `is_input` far quicker to prove.
+  claim before io.read(path, _) { is_saved_table(path, layout_file) }
+  claim before io.real_path(path) { path == layout_file.path() }
+  claim before io.stat_no_follow(path) {
+    path == layout_file.path() or is_saved_table(path, layout_file)
+  }
+
   check_table_beside(layout_file.setting(), layout)
   target = link_end(layout_file.path()) catch e { fail Failure { message: "{e.unquoted()}" } }
   if target is some(path) { check_table_beside(system.any_setting(path), layout) }
@@ -327,6 +334,8 @@ fn link_end(path: Path) -> Text? {
 
 fn check_table_beside(layout_path: system.Setting, layout: Layout) {
   claim if succeeds { agrees_with_table_beside(layout_path, layout) }
+  claim before io.read(path, _) { saved_table_path(layout_path) returned some(path) }
+  claim before io.stat_no_follow(path) { saved_table_path(layout_path) returned some(path) }
 
   path = saved_table_path(layout_path) else return
   saved = {
