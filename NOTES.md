@@ -31,7 +31,7 @@ None.
 - The same readings and frame size always give the same layout. The second search changes none that the first can find, but another version of `beacon` may choose differently, so keep the saved folder.
 - If `plan` finds no layout, it writes nothing, and names a frame size that would do if it finds one.
 - `plan` only writes to a folder that's new or empty, since an old one may hold the layout that's in orbit.
-- `plan` refuses an empty list of readings, or a repeated name, whatever the frame size. A group with one reading only gets a warning.
+- `plan` refuses an empty list of readings, or a repeated name, whatever the frame size. A line that can't be read, as with an open quote, is reported before a repeated name. A group with one reading only gets a warning.
 - `--frame-bits` includes the counter. It needn't be a multiple of 8.
 - layout.json may be edited by hand. It's refused if it breaks a rule or has an unknown field. An edit to an interval or a group needs no new table, since the table holds neither.
 - layout.json lists retired places under `retired`, each as its slot last was, and has no such field if there are none. One that lies on the counter, past the frame's end or on another is refused. Its name, range, `coded_from`, interval and group are only a record.

@@ -61,7 +61,7 @@ It writes a folder as `plan` does, and prints whether each reading was `kept`, `
 **table** prints a layout's ground table, in the text that `plan` saves as layout.c. After editing f/layout.json by hand, run `beacon table f/layout.json > f/layout.c`, and rebuild the ground station.
 
 A layout's *saved table* is the file at the same path, with `.c` in place of the final `.json`. `encode`, `decode` and `revise` print nothing and fail if it can't be read, or if its text isn't what `table` would print, with CRLF counted as LF. If the layout's path is a symbolic link, the file that it finally leads to has its saved table checked too, after the one beside the link. That check has three limits:
-- If there's no such file, or the name doesn't end in `.json`, they go on without it. So they do for a layout from a pipe.
+- If there's no such file, or the name doesn't end in `.json`, they go on without it. So a layout can be piped in through /dev/stdin, with no table to check.
 - A copy or a hard link can't be traced to its original, so the original's table isn't checked.
 - `beacon` can't know which table a station was built with. Rebuilding it is up to you.
 
