@@ -907,3 +907,82 @@ test "a revision and a plan for one folder don't mix their files" with scenarios
     check_concurrent(revise_command, "plan readings.csv --frame-bits 32 --out out")
   })
 }
+
+const spin_pair = "x,6,2,-30,30,spin\ny,6,4,-30,30,spin\n"
+
+test "one list is planned, sent, decoded, narrowed and sent again" with scenarios {
+  with_tool(() => {
+    write_file("r.csv", header + "mode,3,1,0,5,bus\nvolt,12,2,5000,8600,\n" + spin_pair)
+    expect run_command("plan r.csv --frame-bits 2049 --out p").stderr.contains("--frame-bits")
+    expect run_command("plan r.csv --frame-bits 16 --out p") == CommandResult {
+      stdout: """
+        A cycle is 2 frames of 16 bits, with 1 for the counter.
+
+        reading   bits  period  phase  interval  group
+        mode       1-3       1      0         1  bus
+        volt      4-15       2      0         2
+        x          4-9       2      1         2  spin
+        y        10-15       2      1         4  spin
+
+        The old decoder read back all 12 sample frames.
+        On the hand-made layout, both encoders gave the same bytes for 48 frames.
+
+        """,
+      stderr: "beacon: warning: only one reading is in the group bus\n",
+    }
+
+    write_file("s.csv", "mode,volt,x,y\n1,7400,-30,30\n2,7400,0,0\n6,7400,31,5\n")
+    expect run_command("encode p/layout.json s.csv --first-frame 101")
+      == CommandResult { stdout: "903c\n2960\nffe3\n" }
+
+    write_file("f.hex", "2960\nzz\n\n29\n1f00\nFFE3\n")
+    expect run_command("decode p/layout.json f.hex") == CommandResult {
+      exit_code: 1,
+      stdout: """
+        line,turn,reading,value
+        1,0,mode,2
+        1,0,volt,7400
+        5,0,mode,1
+        5,0,volt,damaged
+        6,1,mode,out_of_range
+        6,1,x,out_of_range
+        6,1,y,5
+
+        """,
+      stderr: """
+        f.hex: line 2: it isn't hex
+        f.hex: line 4: it's the wrong length for this layout
+        f.hex: line 5: volt is damaged
+        beacon: f.hex: not all of it could be read
+
+        """,
+    }
+
+    write_file("r.csv", header + "mode,3,1,0,5,\nvolt,12,2,6000,8400,\n" + spin_pair)
+    expect run_command("revise p/layout.json r.csv --out q")
+      == changes("mode,kept volt,narrowed x,kept y,kept")
+
+    write_file("s.csv", "mode,volt,x,y\n2,7400,0,0\n2,7400,0,0\n2,5999,0,0\n")
+    expect run_command("encode q/layout.json s.csv")
+      == CommandResult { stdout: "2960\na79e\n2fff\n" }
+    expect run_command("table q/layout.json") == CommandResult {
+      stdout: """
+        /* Written by `beacon plan`, together with layout.json. Don't edit it. */
+        #include "beacon.h"
+
+        static const struct beacon_row rows[] = \{
+          /* name, offset, width, period, phase, low, high */
+          \{"mode", 1, 3, 1, 0, 0, 5},
+          \{"volt", 4, 12, 2, 0, 5000, 8400},
+          \{"x", 4, 6, 2, 1, -30, 30},
+          \{"y", 10, 6, 2, 1, -30, 30},
+        };
+
+        const struct beacon_table beacon_planned_table = \{
+          16, 2, 4, rows,
+        };
+
+        """,
+    }
+  })
+}
