@@ -123,6 +123,11 @@ spec fn is_set_aside(
     and every j in 0..i { share_no_bit(place, retired[j], cycle) }
 }
 
+// There's a slot for each reading, in the list's order and with its requirements unchanged.
+pub spec fn is_for(slots: [Slot], wanted: [Reading]) -> Bool {
+  slots.size == wanted.size and every i, slot in slots { slot.reading == wanted[i] }
+}
+
 // A frame starts with its turn, in this many bits.
 pub fn counter_bits(cycle: Period) -> Int {
   claim 0 <= result <= 8 and cycle <= 1 << result
@@ -183,26 +188,6 @@ Fault is Shown {
       :retired_overlap(a, b) => "the retired places of {a} and {b} share a bit in the same frame"
       :uses_retired(name, retired) => "{name} uses a bit of the retired place of {retired}"
     }
-  }
-}
-
-pub spec fn has_distinct_names(wanted: [Reading]) -> Bool {
-  every i in 0..wanted.size {
-    every j in 0..i { wanted[i].name != wanted[j].name }
-  }
-}
-
-pub fn check_names(wanted: [Reading]) {
-  claim succeeds == has_distinct_names(wanted)
-
-  var seen = Set<Name>()
-  for i, reading in wanted {
-    invariant every name in seen {
-      any j in 0..i { wanted[j].name == name }
-    }
-
-    if seen.has(reading.name) { fail Fault.repeated(reading.name) }
-    seen.add(reading.name)
   }
 }
 

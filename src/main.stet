@@ -128,12 +128,11 @@ fn load<T: Owned, E: Shown>(file: cli.File, parse: fn(Str) -> T fails E) -> T {
   parse(text) catch e { fail Failure { message: "{file.text()}: {e}" } }
 }
 
-type PlanError = no_readings | not_found(frame_bits: FrameBits, enough: FrameBits?)
+type PlanError = not_found(frame_bits: FrameBits, enough: FrameBits?)
 
 PlanError is Shown {
   fn text(self) -> Text {
     match self {
-      :no_readings => "there are no readings"
       :not_found(bits, some(enough)) => "found no layout in {bits} bits, but {enough} would do"
       :not_found(_, none) => "found no layout, even in {max_frame_bits} bits"
     }
@@ -141,7 +140,6 @@ PlanError is Shown {
 }
 
 fn layout_for(wanted: [Reading], frame_bits: FrameBits) -> Layout {
-  if wanted.is_empty() { fail PlanError.no_readings }
   planner.plan(wanted, frame_bits)
     else fail PlanError.not_found(frame_bits, planner.bits_that_suffice(wanted, frame_bits))
 }
@@ -150,7 +148,7 @@ spec fn is_planned_from(file: cli.File, frame_bits: FrameBits, layout: Layout) -
   any readings.parse(text) returned wanted {
     was_read(file, text)
       and layout.frame_bits == frame_bits
-      and planner.is_for(layout.slots, wanted)
+      and layouts.is_for(layout.slots, wanted)
   }
 }
 
@@ -221,11 +219,7 @@ fn revise(layout_file: cli.File, readings_file: cli.File, options: Revise) -> Te
 
   base = load(layout_file, layout_text.from_json)
   check_saved_tables(layout_file, base)
-  layout = load(readings_file, text => {
-    wanted = readings.parse(text)
-    if wanted.is_empty() { fail PlanError.no_readings }
-    revision.revise(base, wanted, options.reclaim)
-  })
+  layout = load(readings_file, text => revision.revise(base, readings.parse(text), options.reclaim))
 
   warn_of_lone_groups(layout)
 

@@ -1,5 +1,7 @@
 // Chooses a cycle, and each reading's position and turns.
-import ./layouts { FrameBits, Layout, Period, Slot, counter_bits, max_cycle, max_frame_bits }
+import ./layouts {
+  FrameBits, Layout, Period, Slot, counter_bits, is_for, max_cycle, max_frame_bits,
+}
 import ./packing { Block, Place }
 import ./readings { Name, Reading }
 import ./weaving
@@ -12,8 +14,9 @@ pub fn plan(wanted: [Reading], frame_bits: FrameBits) -> Layout? {
     layout.frame_bits == frame_bits and is_for(layout.slots, wanted)
   }
 
-  claim succeeds == layouts.has_distinct_names(wanted)
+  claim succeeds == readings.has_distinct_names(wanted)
 
+  readings.check_names(wanted)
   grouped = Grouped.of(wanted)
   (cycle, places) =
     try (pack(grouped.blocks, frame_bits) else weaving.weave(grouped.blocks, frame_bits))
@@ -22,18 +25,15 @@ pub fn plan(wanted: [Reading], frame_bits: FrameBits) -> Layout? {
   }
 }
 
-pub spec fn is_for(slots: [Slot], wanted: [Reading]) -> Bool {
-  slots.size == wanted.size and every i, slot in slots { slot.reading == wanted[i] }
-}
-
 // Returns a size above `too_few` for which `plan` succeeds, as small as bisection can find.
 pub fn bits_that_suffice(wanted: [Reading], too_few: FrameBits) -> FrameBits? {
   // In the size that's named, `plan` neither refuses the list nor fails to find a layout.
-  claim succeeds == layouts.has_distinct_names(wanted)
+  claim succeeds == readings.has_distinct_names(wanted)
   claim if succeeds and result is some(bits) {
     if plan(wanted, bits) returns found { found is not none }
   }
 
+  readings.check_names(wanted)
   blocks = Grouped.of(wanted).blocks
   packed = bisect(too_few, max_frame_bits + 1, bits => pack(blocks, bits) is not none)
   FrameBits.of(bisect(too_few, packed, bits => weaving.weave(blocks, bits) is not none))
@@ -68,10 +68,7 @@ fn pack(blocks: [Block], frame_bits: FrameBits) -> (Period, List<Place>)? {
 type Grouped { blocks: List<Block>, members: List<Member> }
 data Member { block: Size, offset: Size }
 
-// Fails if a name is repeated, since no frame size would help then.
 fn Grouped.of(wanted: [Reading]) -> Grouped {
-  layouts.check_names(wanted)
-
   var blocks = List<Block>(), members = List<Member>(), block_of_group = Map<Name, Size>()
   for reading in wanted {
     at = if reading.group is some(group) {

@@ -1,4 +1,4 @@
-// What the students ask for of each sensor reading.
+// What the students ask for of each sensor reading, and the rules for a list of readings.
 import csv
 import json { Json }
 import ./quotes
@@ -44,6 +44,45 @@ pub fn Reading.is_sampled_with(self, other: Reading) -> Bool {
   @group is not none and @group == other.group
 }
 
+pub type ListError = empty | repeated(Name)
+
+ListError is Shown {
+  fn text(self) -> Text {
+    match self {
+      :empty => "there are no readings"
+      :repeated(name) => "two readings are named {name}"
+    }
+  }
+}
+
+// Reads a CSV file whose columns are named after Reading's fields.
+pub fn parse(text: Str) -> List<Reading> {
+  options = csv.RecordOptions { trim_cells: true }
+  wanted = csv.decode<Reading>(quotes.cut_at_open_quote(text), ',', options)
+  if wanted.is_empty() { fail ListError.empty }
+  wanted
+}
+
+pub spec fn has_distinct_names(wanted: [Reading]) -> Bool {
+  every i in 0..wanted.size {
+    every j in 0..i { wanted[i].name != wanted[j].name }
+  }
+}
+
+pub fn check_names(wanted: [Reading]) {
+  claim succeeds == has_distinct_names(wanted)
+
+  var seen = Set<Name>()
+  for i, reading in wanted {
+    invariant every name in seen {
+      any j in 0..i { wanted[j].name == name }
+    }
+
+    if seen.has(reading.name) { fail ListError.repeated(reading.name) }
+    seen.add(reading.name)
+  }
+}
+
 // Returns the groups that have only one reading, which are usually misspelled.
 pub fn lone_groups(readings: [Reading]) -> List<Name> {
   var sizes = Map<Name, Int>()
@@ -52,9 +91,4 @@ pub fn lone_groups(readings: [Reading]) -> List<Name> {
   }
 
   sizes.filter_map((group, size) => if size == 1 { group } else { none })
-}
-
-// Reads a CSV file whose columns are named after Reading's fields.
-pub fn parse(text: Str) -> List<Reading> {
-  csv.decode<Reading>(quotes.cut_at_open_quote(text), ',', csv.RecordOptions { trim_cells: true })
 }

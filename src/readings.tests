@@ -23,7 +23,11 @@ test "every row is read as it was written" (rows: List<(Width, Interval, i32, Bo
     written.push(Reading { name: "r{i}", width, interval, low, high, group })
   }
 
-  expect parse(text) == written
+  if rows.is_empty() {
+    expect parse(text) fails ListError.empty
+  } else {
+    expect parse(text) == written
+  }
 }
 
 test "a name has nothing that C or CSV would need escaped" {

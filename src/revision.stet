@@ -5,11 +5,9 @@ part narrowing_proofs
 import ./filling { Request, Turns }
 import ./frames { holds, is_encoding, is_flagged }
 import ./layouts {
-  Layout, Period, Slot, has_distinct_names, have_same_turns, is_never_late, recurs_in_time,
-  travel_together,
+  Layout, Period, Slot, have_same_turns, is_never_late, recurs_in_time, travel_together,
 }
-import ./planner
-import ./readings { Name, Reading }
+import ./readings { Name, Reading, has_distinct_names }
 
 pub data NoRoom { names: List<Name> }
 
@@ -60,7 +58,7 @@ pub proof fn stays_safe(earlier: Layout, base: Layout, revised: Layout) {
 
 pub fn revise(base: Layout, wanted: [Reading], reclaim: Bool) -> Layout {
   // No reading is left out, and none has its requirements eased to make it fit.
-  claim if succeeds { planner.is_for(result.slots, wanted) }
+  claim if succeeds { layouts.is_for(result.slots, wanted) }
   claim if succeeds { is_safe_for(result, base) }
   claim if succeeds and not reclaim { remembers(result, base) }
 
@@ -71,7 +69,7 @@ pub fn revise(base: Layout, wanted: [Reading], reclaim: Bool) -> Layout {
       and result.retired == if reclaim { [] } else { base.retired }
   }
 
-  layouts.check_names(wanted)
+  readings.check_names(wanted)
   (kept, requests) = sort_out(base, wanted)
   kept_names = Set.of(kept.map(slot => slot.reading.name))
 
@@ -98,7 +96,7 @@ pub fn revise(base: Layout, wanted: [Reading], reclaim: Bool) -> Layout {
 
 // Returns each reading's slot, which is found by its name.
 fn in_order_of(wanted: [Reading], slots: [Slot]) -> List<Slot> {
-  claim planner.is_for(result, wanted)
+  claim layouts.is_for(result, wanted)
   claim if has_distinct_names(wanted) and every slot in slots { wanted.has(slot.reading) } {
     every slot in result { slots.has(slot) }
   }

@@ -111,7 +111,7 @@ test "a repeated name is reported before a lack of room" {
     columns(4, 1, [("a", 1, 0)]),
     [nibble(name, 1), nibble(name, 1)],
     false,
-  ) fails layouts.Fault.repeated(name)
+  ) fails readings.ListError.repeated(name)
 }
 
 // The model of what stays. It works on lists of turns, and shares no helper with the code.
