@@ -8,7 +8,7 @@ import ./cross_check
 import ./frames { Frame, Sample }
 import ./ground
 import ./layout_text
-import ./layouts { FrameBits, Layout, max_frame_bits }
+import ./layouts { FrameBits, Layout }
 import ./planner
 import ./readings { Reading }
 import ./revision
@@ -128,22 +128,6 @@ fn load<T: Owned, E: Shown>(file: cli.File, parse: fn(Str) -> T fails E) -> T {
   parse(text) catch e { fail Failure { message: "{file.text()}: {e}" } }
 }
 
-type PlanError = not_found(frame_bits: FrameBits, enough: FrameBits?)
-
-PlanError is Shown {
-  fn text(self) -> Text {
-    match self {
-      :not_found(bits, some(enough)) => "found no layout in {bits} bits, but {enough} would do"
-      :not_found(_, none) => "found no layout, even in {max_frame_bits} bits"
-    }
-  }
-}
-
-fn layout_for(wanted: [Reading], frame_bits: FrameBits) -> Layout {
-  planner.plan(wanted, frame_bits)
-    else fail PlanError.not_found(frame_bits, planner.bits_that_suffice(wanted, frame_bits))
-}
-
 spec fn is_planned_from(file: cli.File, frame_bits: FrameBits, layout: Layout) -> Bool {
   any readings.parse(text) returned wanted {
     was_read(file, text)
@@ -180,7 +164,7 @@ fn plan(file: cli.File, options: Plan) -> Text {
       }
   }
 
-  layout = load(file, text => layout_for(readings.parse(text), options.frame_bits))
+  layout = load(file, text => planner.plan_or_refuse(readings.parse(text), options.frame_bits))
   warn_of_lone_groups(layout)
 
   values = samples.generate(layout)

@@ -6,6 +6,23 @@ import ./packing { Block, Place }
 import ./readings { Name, Reading }
 import ./weaving
 
+pub data NoLayout { frame_bits: FrameBits, enough: FrameBits? }
+
+NoLayout is Shown {
+  fn text(self) -> Text {
+    match @enough {
+      some(bits) => "found no layout in {@frame_bits} bits, but {bits} would do"
+      none => "found no layout, even in {max_frame_bits} bits"
+    }
+  }
+}
+
+// If `plan` finds nothing, this fails with a frame size that would do.
+pub fn plan_or_refuse(wanted: [Reading], frame_bits: FrameBits) -> Layout {
+  plan(wanted, frame_bits)
+    else fail NoLayout { frame_bits, enough: bits_that_suffice(wanted, frame_bits) }
+}
+
 // Returns the layout with the shortest cycle that it finds, so spare bits make readings come
 // sooner. Weaving is only a last resort, so that it changes no layout that packing can find.
 pub fn plan(wanted: [Reading], frame_bits: FrameBits) -> Layout? {
