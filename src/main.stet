@@ -122,9 +122,14 @@ Failure is Shown {
   fn text(self) -> Text { @message }
 }
 
+// Has a file's error show the path without quotes, as the other messages do.
+fn with_plain_errors<T: Owned>(look: fn() -> T fails io.Error) -> T {
+  look() catch e { fail Failure { message: e.unquoted() } }
+}
+
 // Reads a file, and puts its name before whatever is wrong with it.
 fn load<T: Owned, E: Shown>(file: cli.File, parse: fn(Str) -> T fails E) -> T {
-  text = io.read_text(file.path()) catch e { fail Failure { message: "{e.unquoted()}" } }
+  text = with_plain_errors(() => io.read_text(file.path()))
   parse(text) catch e { fail Failure { message: "{file.text()}: {e}" } }
 }
 
@@ -201,8 +206,7 @@ fn revise(layout_file: cli.File, readings_file: cli.File, options: Revise) -> Te
     any revision.revise(base, _, _) returned layout { result == revision.report(base, layout) }
   }
 
-  base = load(layout_file, layout_text.from_json)
-  check_saved_tables(layout_file, base)
+  base = load_layout(layout_file)
   layout = load(readings_file, text => revision.revise(base, readings.parse(text), options.reclaim))
 
   warn_of_lone_groups(layout)
@@ -288,8 +292,9 @@ spec fn agrees_with_table_beside(layout_path: system.Setting, layout: Layout) ->
   }
 }
 
-fn check_saved_tables(layout_file: cli.File, layout: Layout) {
-  claim if succeeds { agrees_with_saved_tables(layout_file, layout) }
+// Reads a layout, and refuses it if a saved table says that the ground reads frames differently.
+fn load_layout(layout_file: cli.File) -> Layout {
+  claim if succeeds { agrees_with_saved_tables(layout_file, result) }
 
   // These, and the like ones below, make the rules about `is_input` far quicker to prove.
   claim before io.read(path, _) { is_saved_table(path, layout_file) }
@@ -298,9 +303,11 @@ fn check_saved_tables(layout_file: cli.File, layout: Layout) {
     path == layout_file.path() or is_saved_table(path, layout_file)
   }
 
+  layout = load(layout_file, layout_text.from_json)
   check_table_beside(layout_file.setting(), layout)
-  target = link_end(layout_file.path()) catch e { fail Failure { message: "{e.unquoted()}" } }
+  target = with_plain_errors(() => link_end(layout_file.path()))
   if target is some(path) { check_table_beside(system.any_setting(path), layout) }
+  layout
 }
 
 // Returns the path that a symbolic link finally leads to. A link to a pipe, such as /dev/stdin may
@@ -316,14 +323,11 @@ fn check_table_beside(layout_path: system.Setting, layout: Layout) {
   claim before io.stat_no_follow(path) { saved_table_path(layout_path) returned some(path) }
 
   path = saved_table_path(layout_path) else return
-  saved = {
-    // A link that leads nowhere is a table that can't be read, and not a missing one.
-    if io.stat_no_follow(path) is none { return }
-    io.read(path)
-  } catch e {
-    fail Failure { message: "{e.unquoted()}" }
-  }
 
+  // A link that leads nowhere is a table that can't be read, and not a missing one.
+  if with_plain_errors(() => io.stat_no_follow(path)) is none { return }
+
+  saved = with_plain_errors(() => io.read(path))
   if saved.replace("\r\n", "\n") != layout_text.to_c(layout) {
     advice = "Write it again by `beacon table`, and rebuild the ground station"
     fail Failure { message: "{path}: it doesn't match the layout. {advice}" }
@@ -346,8 +350,7 @@ fn encode(layout_file: cli.File, samples_file: cli.File, options: Encode) -> Tex
     }
   }
 
-  layout = load(layout_file, layout_text.from_json)
-  check_saved_tables(layout_file, layout)
+  layout = load_layout(layout_file)
   values = load(samples_file, text => samples.from_csv(layout, text))
   frames.to_hex(cross_check.verified_frames(layout, values, options.first_frame))
 }
@@ -357,9 +360,8 @@ fn decode(layout_file: cli.File, log_file: cli.File) {
     every ground.decode_log returned report { report.problems.is_empty() }
   }
 
-  layout = load(layout_file, layout_text.from_json)
-  check_saved_tables(layout_file, layout)
-  log = io.read(log_file.path()) catch e { fail Failure { message: "{e.unquoted()}" } }
+  layout = load_layout(layout_file)
+  log = with_plain_errors(() => io.read(log_file.path()))
   report = ground.decode_log(layout, log)
   io.write_stdout(report.csv)
 
@@ -376,6 +378,7 @@ fn ground_table(layout_file: cli.File) -> Text {
     }
   }
 
+  // This is how a stale table is replaced, so it can't insist on a matching one by `load_layout`.
   layout_text.to_c(load(layout_file, layout_text.from_json))
 }
 
