@@ -170,15 +170,8 @@ fn plan(file: cli.File, options: Plan) -> Text {
   }
 
   layout = load(file, text => planner.plan_or_refuse(readings.parse(text), options.frame_bits))
-  warn_of_lone_groups(layout)
-
-  values = samples.generate(layout)
-  encoded = cross_check.verified_frames(layout, values)
-  comparison = compare(none)
-
-  save_new_folder(options.out, folder_files(layout, values, encoded))
-
-  "{layout_text.overview(layout)}\nThe old decoder read back all {encoded.size} sample frames.\n{comparison}"
+  checks = check_and_save(options.out, layout)
+  "{layout_text.overview(layout)}\n{checks}"
 }
 
 spec fn is_revised_from(base: Layout, file: cli.File, reclaim: Bool, layout: Layout) -> Bool {
@@ -208,16 +201,25 @@ fn revise(layout_file: cli.File, readings_file: cli.File, options: Revise) -> Te
 
   base = load_layout(layout_file)
   layout = load(readings_file, text => revision.revise(base, readings.parse(text), options.reclaim))
+  _ = check_and_save(options.out, layout, base)
+  revision.report(base, layout)
+}
 
+// Tries the layout on the old C code, and saves its folder if that passes. A revision is also tried
+// with the table of its `base`. Returns a summary of the checks.
+fn check_and_save(folder: cli.File, layout: Layout, base: Layout? = none) -> Text {
   warn_of_lone_groups(layout)
 
   values = samples.generate(layout)
   encoded = cross_check.verified_frames(layout, values)
-  cross_check.check_old_station(base, layout, values, encoded)
-  _ = compare(none)
+  if base is some(earlier) {
+    cross_check.check_old_station(earlier, layout, values, encoded)
+  }
 
-  save_new_folder(options.out, folder_files(layout, values, encoded))
-  revision.report(base, layout)
+  comparison = compare(none)
+
+  save_new_folder(folder, folder_files(layout, values, encoded))
+  "The old decoder read back all {encoded.size} sample frames.\n{comparison}"
 }
 
 fn warn_of_lone_groups(layout: Layout) {
