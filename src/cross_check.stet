@@ -280,6 +280,7 @@ TooFewRows is Shown {
 // the samples cover its cycle.
 pub fn compare_encoders(samples: [Sample]) {
   claim if succeeds { encoders_agreed(samples) }
+  claim if succeeds { agreed_on_every_turn() }
 
   layout = hand_layout()
   ours = verified_frames(layout, samples)
@@ -291,5 +292,12 @@ pub fn compare_encoders(samples: [Sample]) {
 
   if samples.size < layout.cycle {
     fail TooFewRows { needed: layout.cycle, given: samples.size }
+  }
+
+  // In the first cycle, a frame's number is its turn.
+  prove every turn in 0..layout.cycle { agreed_on_turn(layout, turn) } by {
+    prove turn % layout.cycle == turn
+    prove old_encoder_gave(ours[turn], turn, samples[turn])
+    prove frames.is_encoding(ours[turn], layout, turn, samples[turn])
   }
 }
