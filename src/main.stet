@@ -1,6 +1,6 @@
 // The `beacon` command. It exits with 1 if the work couldn't be done, and 2 for a wrong command
 // line.
-part files/saved_tables
+part files/folders, files/inputs, files/saved_tables
 
 import cli
 import file_trees
@@ -115,37 +115,12 @@ Failure is Shown {
   fn text(self) -> Text { @message }
 }
 
-// Has a file's error show the path without quotes, as the other messages do.
-fn with_plain_errors<T: Owned>(look: fn() -> T fails io.Error) -> T {
-  look() catch e { fail Failure { message: e.unquoted() } }
-}
-
-// Reads a file, and puts its name before whatever is wrong with it.
-fn load<T: Owned, E: Shown>(file: cli.File, parse: fn(Str) -> T fails E) -> T {
-  text = with_plain_errors(() => io.read_text(file.path()))
-  parse(text) catch e { fail Failure { message: "{file.text()}: {e}" } }
-}
-
 spec fn is_planned_from(file: cli.File, frame_bits: FrameBits, layout: Layout) -> Bool {
   any readings.parse(text) returned wanted {
     was_read(file, text)
       and layout.frame_bits == frame_bits
       and layouts.is_for(layout.slots, wanted)
   }
-}
-
-spec fn is_folder_of(
-  files: [(Str, Text)],
-  layout: Layout,
-  values: [Sample],
-  sent: [Frame],
-) -> Bool {
-  files == [
-    ("layout.json", layout_text.to_json(layout)),
-    ("layout.c", layout_text.to_c(layout)),
-    ("samples.csv", samples.to_csv(layout, values)),
-    ("frames.hex", frames.to_hex(sent)),
-  ]
 }
 
 fn plan(file: cli.File, options: Plan) -> Text {
@@ -196,69 +171,6 @@ fn revise(layout_file: cli.File, readings_file: cli.File, options: Revise) -> Te
   layout = load(readings_file, text => revision.revise(base, readings.parse(text), options.reclaim))
   _ = check_and_save(options.out, layout, base)
   revision.report(base, layout)
-}
-
-// Tries the layout on the old C code, and saves its folder if that passes. A revision is also tried
-// with the table of its `base`. Returns a summary of the checks.
-fn check_and_save(folder: cli.File, layout: Layout, base: Layout? = none) -> Text {
-  warn_of_lone_groups(layout)
-
-  values = samples.generate(layout)
-  encoded = cross_check.verified_frames(layout, values)
-  if base is some(earlier) {
-    cross_check.check_old_station(earlier, layout, values, encoded)
-  }
-
-  comparison = compare(none)
-
-  save_new_folder(folder, folder_files(layout, values, encoded))
-  "The old decoder read back all {encoded.size} sample frames.\n{comparison}"
-}
-
-fn warn_of_lone_groups(layout: Layout) {
-  for group in readings.lone_groups(layout.slots.map(slot => slot.reading)) {
-    io.print_error("beacon: warning: only one reading is in the group {group}")
-  }
-}
-
-fn folder_files(layout: Layout, values: [Sample], encoded: [Frame]) -> List<(Str, Text)> {
-  [
-    ("layout.json", layout_text.to_json(layout)),
-    ("layout.c", layout_text.to_c(layout)),
-    ("samples.csv", samples.to_csv(layout, values)),
-    ("frames.hex", frames.to_hex(encoded)),
-  ]
-}
-
-// The folder appears whole or not at all. It never replaces one, which may hold the layout in
-// orbit.
-fn save_new_folder(folder: cli.File, files: [(Str, Text)]) {
-  options = system.TreeOptions {
-    max_total_bytes: Size.largest(),
-    mode: 0o666,
-    allow_empty_target: true,
-  }
-
-  file_trees.save_tree_with(folder.path(), options, tree => {
-    for (name, text) in files { tree.add_file(name, add => add(text)) }
-  }) catch e {
-    fail Failure { message: "{folder.text()}: {e}" }
-  }
-}
-
-// Reading this file gave this text.
-spec fn was_read(file: cli.File, text: Str) -> Bool {
-  any io.read_text(path, _) returned contents { path == file.path() and contents == text }
-}
-
-spec fn has_layout(file: cli.File, layout: Layout) -> Bool {
-  any layout_text.from_json(text) returned parsed { was_read(file, text) and parsed == layout }
-}
-
-spec fn has_samples(file: cli.File, layout: Layout, values: [Sample]) -> Bool {
-  any samples.from_csv(given, text) returned parsed {
-    was_read(file, text) and given == layout and parsed == values
-  }
 }
 
 fn encode(layout_file: cli.File, samples_file: cli.File, options: Encode) -> Text {
