@@ -1,5 +1,6 @@
 // The `beacon` command. It exits with 1 if the work couldn't be done, and 2 for a wrong command
 // line.
+part commands/plan, commands/revise
 part files/folders, files/inputs, files/saved_tables
 
 import cli
@@ -25,23 +26,11 @@ type Command =
   | table(layout: cli.File)  // print a layout's table for the ground station
   | compare(samples: cli.File?)  // compare bytes with the old encoder, on its hand-made layout
 
-data Plan {
-  frame_bits: FrameBits,  // the size of a frame, including its counter
-  out: cli.File,          // a new folder for the results
-}
-
-data Revise {
-  out: cli.File,  // a new folder for the results
-  reclaim: Bool,  // free the places that LAYOUT has retired, once every station has its table
-}
-
 data Encode {
   first_frame: u32 = 0,  // the number of the first row's frame, to carry on from an earlier file
 }
 
 Command is cli.Cli
-Plan is cli.Cli { out as "--out FOLDER" }
-Revise is cli.Cli { out as "--out FOLDER" }
 
 // Each command prints only what its own function returned, so the claims on those functions are
 // about what the user gets.
@@ -113,64 +102,6 @@ data Failure { message: Text }
 
 Failure is Shown {
   fn text(self) -> Text { @message }
-}
-
-spec fn is_planned_from(file: cli.File, frame_bits: FrameBits, layout: Layout) -> Bool {
-  any readings.parse(text) returned wanted {
-    was_read(file, text)
-      and layout.frame_bits == frame_bits
-      and layouts.is_for(layout.slots, wanted)
-  }
-}
-
-fn plan(file: cli.File, options: Plan) -> Text {
-  // Nothing is written unless both checks against the old code have passed, and what's written is
-  // the layout and the frames that were checked.
-  claim before save_new_folder(folder, files) {
-    compare returned _
-      and folder == options.out
-      and any cross_check.verified_frames(layout, values, first_frame) returned sent {
-        is_planned_from(file, options.frame_bits, layout)
-          and samples.generate(layout) returned values
-          and first_frame == 0
-          and is_folder_of(files, layout, values, sent)
-      }
-  }
-
-  layout = load(file, text => planner.plan_or_refuse(readings.parse(text), options.frame_bits))
-  checks = check_and_save(options.out, layout)
-  "{layout_text.overview(layout)}\n{checks}"
-}
-
-spec fn is_revised_from(base: Layout, file: cli.File, reclaim: Bool, layout: Layout) -> Bool {
-  any readings.parse(text) returned wanted {
-    was_read(file, text) and revision.revise(base, wanted, reclaim) returned layout
-  }
-}
-
-fn revise(layout_file: cli.File, readings_file: cli.File, options: Revise) -> Text {
-  // As in `plan`, what's written is what was checked, and an old station has read it too.
-  claim before save_new_folder(folder, files) {
-    compare returned _
-      and folder == options.out
-      and any cross_check.check_old_station(base, layout, values, sent) returned _ {
-        has_layout(layout_file, base)
-          and agrees_with_saved_tables(layout_file, base)
-          and is_revised_from(base, readings_file, options.reclaim, layout)
-          and samples.generate(layout) returned values
-          and cross_check.verified_frames(layout, values, 0) returned sent
-          and is_folder_of(files, layout, values, sent)
-      }
-  }
-
-  claim if succeeds {
-    any revision.revise(base, _, _) returned layout { result == revision.report(base, layout) }
-  }
-
-  base = load_layout(layout_file)
-  layout = load(readings_file, text => revision.revise(base, readings.parse(text), options.reclaim))
-  _ = check_and_save(options.out, layout, base)
-  revision.report(base, layout)
 }
 
 fn encode(layout_file: cli.File, samples_file: cli.File, options: Encode) -> Text {

@@ -18,84 +18,6 @@ fn refusal(message: Str) -> CommandResult {
 
 fn saved(name: Str) -> Text { read_file("out/{name}") else panic("it wasn't saved") }
 
-test "plan writes the layout and its sample frames" with scenarios {
-  with_tool(() => {
-    report = """
-      A cycle is 2 frames of 8 bits, with 1 for the counter.
-
-      reading  bits  period  phase  interval  group
-      volts     1-3       1      0         1
-      x         4-5       2      0         2  spin
-      y         6-7       2      0         5  spin
-      heat      4-7       2      1         2
-
-      The old decoder read back all 12 sample frames.
-      On the hand-made layout, both encoders gave the same bytes for 48 frames.
-
-      """
-    expect run_command(plan_command) == CommandResult { stdout: report }
-    expect layout_text.from_json(saved("layout.json")).cycle == 2
-    expect saved("layout.c").contains(`{"heat", 4, 4, 2, 1, 10, 20}`)
-    expect saved("samples.csv").starts_with("volts,x,y,heat\n0,2,-1,9\n0,2,-1,9\n")
-    expect saved("frames.hex").starts_with("0c\n8f\n")
-  })
-}
-
-test "a frame that's too small is refused, with a size that would do" with scenarios {
-  with_tool(() => {
-    expect run_command("plan readings.csv --frame-bits 6 --out out")
-      == refusal("readings.csv: found no layout in 6 bits, but 8 would do")
-    expect read_file("out/layout.json") is none
-  })
-}
-
-test "wide readings share their bits, even if their turns have to interlock" with scenarios {
-  set_time_limit(120s)  // A refusal searches in full at several sizes.
-  (intervals, needed) = each(
-    (List.filled(1, 3) + List.filled(5, 8), 35),
-    (List.filled(8, 16) + List.filled(10, 20), 39),
-  )
-
-  with_tool(() => {
-    rows = List.filled_by(intervals.size, i => "r{i},32,{intervals[i]},0,1000,\n")
-    write_file("r.csv", header + rows.join(""))
-    for bits in [64, needed] {
-      expect run_command("plan r.csv --frame-bits {bits} --out in_{bits}").exit_code == 0
-    }
-
-    expect run_command("plan r.csv --frame-bits {needed - 1} --out out")
-      == refusal("r.csv: found no layout in {needed - 1} bits, but {needed} would do")
-  })
-}
-
-test "readings that fit no frame are refused, with no size" with scenarios {
-  with_tool(() => {
-    write_file("readings.csv", header + List.filled_by(65, i => "r{i},32,1,0,1,\n").join(""))
-    expect run_command(plan_command) == refusal("readings.csv: found no layout, even in 2048 bits")
-  })
-}
-
-test "mistakes in the readings or the command line are reported" with scenarios {
-  with_tool(() => {
-    write_file("readings.csv", header)
-    expect run_command(plan_command) == refusal("readings.csv: there are no readings")
-    write_file("readings.csv", header + "a,2,1,0,1,\na,2,1,0,1,\n")
-    expect run_command(plan_command) == refusal("readings.csv: two readings are named a")
-    expect run_command("plan x --frame-bits 8 --out out") == refusal("x: no such file or folder")
-    expect run_command("plan readings.csv --frame-bits 2049 --out out").exit_code == 2
-  })
-}
-
-test "a repeated name is reported, whatever the frame size" with scenarios {
-  frame_bits = each(1, 16, 24, 2048)
-  more = List.filled_by(each(0, 65), i => "r{i},32,1,0,1,\n").join("")  // 65 fit no frame.
-  with_tool(() => {
-    write_file("readings.csv", header + "mode,8,1,0,5,\nvolt,8,1,0,200,\n{more}mode,8,1,0,5,\n")
-    expect run_command("plan readings.csv --frame-bits {frame_bits} --out out")
-      == refusal("readings.csv: two readings are named mode")
-  })
-}
-
 test "encoding the saved samples gives the saved frames" with scenarios {
   with_tool(() => {
     expect run_command(plan_command).exit_code == 0
@@ -330,15 +252,6 @@ test "decode reports every problem, and doesn't take a missing log for an empty 
   })
 }
 
-test "a misspelled group gets a warning" with scenarios {
-  with_tool(() => {
-    write_file("readings.csv", header + "x,2,1,0,1,spin\ny,2,1,0,1,spin\nz,2,1,0,1,Spin\n")
-    outcome = run_command(plan_command)
-    expect outcome.exit_code == 0
-    expect outcome.stderr == "beacon: warning: only one reading is in the group Spin\n"
-  })
-}
-
 test "encode prints nothing if the old decoder doesn't read it back" with scenarios {
   with_tool(() => {
     expect run_command(plan_command).exit_code == 0
@@ -477,170 +390,6 @@ fn in_orbit(new_list: Str, scene: fn()) {
 
 fn changes(rows: Str) -> CommandResult {
   CommandResult { stdout: "reading,change\n{rows.replace(" ", "\n")}\n" }
-}
-
-test "a dropped reading's place carries ones, and can't be used until it's reclaimed"
-    with scenarios {
-  in_orbit(dose_for_amp, () => {
-    write_file("log.csv", "mode,volt,dose,temp\n1,37,9,-30\n2,38,10,15\n5,61,11,20\n")
-    expect run_command(revise_command)
-      == changes("mode,kept volt,kept dose,added temp,kept amp,dropped")
-    expect run_command("encode out/layout.json log.csv")
-      == CommandResult { stdout: "197f\na8ca\n5fff\n" }
-
-    write_file("colder.csv", dose_for_amp.replace("-20,40", "-40,20"))
-    expect run_command("revise out/layout.json colder.csv --out c")
-      == refusal("colder.csv: found too little room for the readings that need places: temp")
-    expect read_file("c/layout.json") is none
-
-    expect run_command("revise out/layout.json colder.csv --out c --reclaim")
-      == changes("mode,kept volt,kept dose,kept temp,moved")
-    expect run_command("encode c/layout.json log.csv")
-      == CommandResult { stdout: "194a\nafca\n5ffc\n" }
-  })
-}
-
-test "a new group takes the turns of its first member" with scenarios {
-  new_list = header + "mode,3,1,0,5,\ntemp,6,2,-20,40,cell\nvolt,6,2,0,60,cell\namp,6,9,-30,30,\n"
-  in_orbit(new_list, () => {
-    expect run_command(revise_command) == changes("mode,kept temp,kept volt,moved amp,kept")
-    write_file("log.csv", "mode,temp,volt,amp\n3,0,37,-5\n4,21,36,7\n")
-    expect run_command("encode out/layout.json log.csv") == CommandResult { stdout: "3fd9\nca64\n" }
-  })
-}
-
-fn a_b_and_c() -> Layout {
-  old_readings = readings.parse(header + "a,3,4,0,6,\nb,3,4,0,6,\nc,3,4,0,6,\n")
-  Layout.checked(8, 4, [
-    layouts.Slot { reading: old_readings[0], offset: 2, period: 2, phase: 0 },
-    layouts.Slot { reading: old_readings[1], offset: 2, period: 4, phase: 1 },
-    layouts.Slot { reading: old_readings[2], offset: 5, period: 4, phase: 0 },
-  ])
-}
-
-test "a shorter interval only moves a reading whose turns don't meet it" with scenarios {
-  with_tool(() => {
-    write_file("a/layout.json", layout_text.to_json(a_b_and_c()))
-    write_file("readings.csv", header + "a,3,2,0,6,\nb,3,3,0,6,\nc,3,4,0,6,\n")
-    expect run_command(revise_command) == changes("a,kept b,moved c,kept")
-  })
-}
-
-const amp_and_temp = "amp,6,2,-30,30,\ntemp,6,2,-20,40,\n"
-
-test "a narrowed reading keeps its place, and from then on has the smaller range" with scenarios {
-  in_orbit(header + "mode,3,1,0,4,\nvolt,6,2,0,50,\n" + amp_and_temp, () => {
-    expect run_command(revise_command) == changes("mode,narrowed volt,narrowed amp,kept temp,kept")
-
-    hex = "4c99\nff00\n1ffc\n"
-    write_file("log.csv", "mode,volt,amp,temp\n4,50,-5,7\n5,50,-5,40\n1,51,30,7\n")
-    expect run_command("encode out/layout.json log.csv") == CommandResult { stdout: hex }
-
-    write_file("pass.hex", hex)
-    stdout = """
-      line,turn,reading,value
-      1,0,mode,4
-      1,0,volt,50
-      1,0,amp,-5
-      2,1,mode,out_of_range
-      2,1,temp,40
-      3,0,mode,1
-      3,0,volt,out_of_range
-      3,0,amp,30
-
-      """
-    expect run_command("decode out/layout.json pass.hex") == CommandResult { stdout }
-
-    expect run_command("revise out/layout.json readings.csv --out c")
-      == changes("mode,kept volt,kept amp,kept temp,kept")
-    write_file("wider.csv", header + "mode,3,1,0,3,\nvolt,6,2,0,60,\n" + amp_and_temp)
-    expect run_command("revise out/layout.json wider.csv --out w")
-      == changes("mode,narrowed volt,moved amp,kept temp,kept")
-  })
-}
-
-test "after a low is raised, the old table and the new one show the same values" with scenarios {
-  in_orbit(header + "mode,3,1,2,5,\nvolt,6,2,30,60,\n" + amp_and_temp, () => {
-    expect run_command(revise_command) == changes("mode,narrowed volt,narrowed amp,kept temp,kept")
-    write_file("log.csv", "mode,volt,amp,temp\n1,37,-5,7\n")
-    write_file("pass.hex", run_command("encode out/layout.json log.csv").stdout)
-
-    stdout = "line,turn,reading,value\n1,0,mode,out_of_range\n1,0,volt,37\n1,0,amp,-5\n"
-    for folder in ["a", "out"] {
-      expect run_command("decode {folder}/layout.json pass.hex") == CommandResult { stdout }
-    }
-  })
-}
-
-test "a group may take the turns of a narrowed member" with scenarios {
-  new_list = header + "mode,3,1,0,5,\ntemp,6,2,-20,30,cell\nvolt,6,2,0,60,cell\namp,6,2,-30,30,\n"
-  in_orbit(new_list, () => {
-    expect run_command(revise_command) == changes("mode,kept temp,narrowed volt,moved amp,kept")
-    write_file("log.csv", "mode,temp,volt,amp\n3,1,37,-5\n4,30,36,7\n2,5,35,30\n1,31,60,7\n")
-    expect run_command("encode out/layout.json log.csv")
-      == CommandResult { stdout: "3fd9\ncca4\n2ffc\n9ffc\n" }
-  })
-}
-
-test "a narrower range doesn't save a place that's lost to an interval or a width" with scenarios {
-  with_tool(() => {
-    write_file("a/layout.json", layout_text.to_json(a_b_and_c()))
-    write_file("readings.csv", header + "a,3,4,0,0,\nb,3,3,0,5,\nc,2,4,0,2,\n")
-    expect run_command(revise_command) == changes("a,narrowed b,moved c,moved")
-  })
-}
-
-test "the other commands accept a revised folder, and only the old one shows what was dropped"
-    with scenarios {
-  in_orbit(dose_for_amp, () => {
-    expect run_command(revise_command).exit_code == 0
-    expect saved("samples.csv").starts_with("mode,volt,dose,temp\n")
-    expect run_command("table out/layout.json") == CommandResult { stdout: saved("layout.c") }
-    expect run_command("encode out/layout.json out/samples.csv")
-      == CommandResult { stdout: saved("frames.hex") }
-
-    write_file("pass.hex", "197f\n")
-    stdout = "line,turn,reading,value\n1,0,mode,1\n1,0,volt,37\n"
-    expect run_command("decode out/layout.json pass.hex") == CommandResult { stdout }
-    expect run_command("decode a/layout.json pass.hex")
-      == CommandResult { stdout: stdout + "1,0,amp,out_of_range\n" }
-  })
-}
-
-test "every command refuses a hand edit that uses retired bits" with scenarios {
-  command = each("table f.json", "encode f.json x", "decode f.json x", "revise f.json x --out c")
-  in_orbit(header + "mode,3,1,0,5,\n", () => {
-    expect run_command(revise_command).exit_code == 0
-    write_file("f.json", saved("layout.json").replace(`"width": 3`, `"width": 4`))
-    expect run_command(command) == refusal("f.json: mode uses a bit of the retired place of volt")
-  })
-}
-
-test "revise checks the layout, then its saved table, and then the readings" with scenarios {
-  in_orbit(header, () => {
-    expect run_command(revise_command) == refusal("readings.csv: there are no readings")
-    write_file("a/layout.c", "")
-    expect run_command(revise_command) == stale_table("a/layout.c")
-    write_file("a/layout.json", orbit_layout.replace(`"amp"`, `"volt"`))
-    expect run_command(revise_command) == refusal("a/layout.json: two readings are named volt")
-  })
-}
-
-test "revise refuses a wrong list just as plan does" with scenarios {
-  rows = each("a,2,1,0,1,\na,2,1,0,1,\n", "a,2,1,0,3,\n", "a,2,0,0,1,\n", "a b,2,1,0,1,\n", "a,2\n")
-  in_orbit(header + rows, () => {
-    outcome = run_command(revise_command)
-    expect outcome.exit_code == 1 and outcome == run_command(plan_command)
-  })
-}
-
-test "revise warns of a misspelled group on standard error" with scenarios {
-  in_orbit(header + "temp,6,2,-20,40,cel\n", () => {
-    expect run_command(revise_command) == CommandResult {
-      ..changes("temp,kept mode,dropped volt,dropped amp,dropped"),
-      stderr: "beacon: warning: only one reading is in the group cel\n",
-    }
-  })
 }
 
 const spin_pair = "x,6,2,-30,30,spin\ny,6,4,-30,30,spin\n"
