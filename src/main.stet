@@ -1,6 +1,7 @@
-// The `beacon` command. It exits with 1 if the work couldn't be done, and 2 for a wrong command
-// line.
-part commands/plan, commands/revise
+// The command line of `beacon`, and the rules on what any command may read, print and save. It
+// exits with 1 if the work couldn't be done, and 2 for a wrong command line.
+part commands/compare, commands/decode, commands/encode
+part commands/plan, commands/revise, commands/table
 part files/folders, files/inputs, files/saved_tables
 
 import cli
@@ -25,10 +26,6 @@ type Command =
   | decode(layout: cli.File, frames: cli.File)  // print what the old decoder reads in frames
   | table(layout: cli.File)  // print a layout's table for the ground station
   | compare(samples: cli.File?)  // compare bytes with the old encoder, on its hand-made layout
-
-data Encode {
-  first_frame: u32 = 0,  // the number of the first row's frame, to carry on from an earlier file
-}
 
 Command is cli.Cli
 
@@ -102,76 +99,6 @@ data Failure { message: Text }
 
 Failure is Shown {
   fn text(self) -> Text { @message }
-}
-
-fn encode(layout_file: cli.File, samples_file: cli.File, options: Encode) -> Text {
-  claim if succeeds {
-    any cross_check.verified_frames(layout, values, first_frame) returned sent {
-      has_layout(layout_file, layout)
-        and has_samples(samples_file, layout, values)
-        and first_frame == options.first_frame
-        and result == frames.to_hex(sent)
-    }
-  }
-
-  layout = load_layout(layout_file)
-  values = load(samples_file, text => samples.from_csv(layout, text))
-  frames.to_hex(cross_check.verified_frames(layout, values, options.first_frame))
-}
-
-fn decode(layout_file: cli.File, log_file: cli.File) {
-  claim if succeeds {
-    every ground.decode_log returned report { report.problems.is_empty() }
-  }
-
-  layout = load_layout(layout_file)
-  log = with_plain_errors(() => io.read(log_file.path()))
-  report = ground.decode_log(layout, log)
-  io.write_stdout(report.csv)
-
-  for problem in report.problems { io.print_error("{log_file.text()}: {problem}") }
-  if not report.problems.is_empty() {
-    fail Failure { message: "{log_file.text()}: not all of it could be read" }
-  }
-}
-
-fn ground_table(layout_file: cli.File) -> Text {
-  claim if succeeds {
-    any layout_text.from_json returned layout {
-      has_layout(layout_file, layout) and result == layout_text.to_c(layout)
-    }
-  }
-
-  // This is how a stale table is replaced, so it can't insist on a matching one by `load_layout`.
-  layout_text.to_c(load(layout_file, layout_text.from_json))
-}
-
-fn compare(samples_file: cli.File?) -> Text {
-  claim if succeeds {
-    any cross_check.compare_encoders(values) returned _ {
-      result == agreement(values.size) and any cross_check.hand_layout() returned layout {
-        match samples_file {
-          some(file) => has_samples(file, layout, values)
-          none => samples.generate(layout) returned values
-        }
-      }
-    }
-  }
-
-  claim if succeeds { cross_check.agreed_on_every_turn() }
-
-  layout = cross_check.hand_layout()
-  values = match samples_file {
-    some(file) => load(file, text => samples.from_csv(layout, text))
-    none => samples.generate(layout)
-  }
-
-  cross_check.compare_encoders(values)
-  agreement(values.size)
-}
-
-fn agreement(frame_count: Size) -> Text {
-  "On the hand-made layout, both encoders gave the same bytes for {frame_count.with_noun("frame", "frames")}.\n"
 }
 
 fn run(command: Command) {

@@ -1,122 +1,33 @@
-// These tests run the real main, and the real C code, on a simulated machine.
-import server/scenarios {
-  CommandResult, check_all_or_nothing, check_concurrent, read_file, run_command, write_file,
-}
-import ./legacy { Legacy }
+// The helpers that the tests in commands/ and files/ share, and then the tests that span several
+// commands. All of them run the real main, and the real C code, on a simulated machine.
+import server/scenarios { CommandResult, read_file, run_command, write_file }
 
 const header = "name,width,interval,low,high,group\n"
 const wanted = header + "volts,3,1,0,6,\nx,2,2,-1,1,spin\ny,2,5,-1,1,spin\nheat,4,2,10,20,\n"
 const plan_command = "plan readings.csv --frame-bits 8 --out out"
+const revise_command = "revise a/layout.json readings.csv --out out"
 
 fn with_tool(scene: fn()) {
   scenarios.run(main, autostart: false, files: [("readings.csv", wanted)], scene)
 }
 
-fn refusal(message: Str) -> CommandResult {
-  CommandResult { exit_code: 1, stderr: "beacon: {message}\n" }
-}
-
 fn saved(name: Str) -> Text { read_file("out/{name}") else panic("it wasn't saved") }
 
-test "encoding the saved samples gives the saved frames" with scenarios {
-  with_tool(() => {
-    expect run_command(plan_command).exit_code == 0
-    expect run_command("encode out/layout.json out/samples.csv")
-      == CommandResult { stdout: saved("frames.hex") }
-  })
-}
-
-test "encode can carry on in the middle of a cycle" with scenarios {
-  with_tool(() => {
-    expect run_command(plan_command).exit_code == 0
-    write_file("log.csv", "volts,x,y,heat\n5,0,1,13\n8,0,1,14\n")
-    expect run_command("encode out/layout.json log.csv") == CommandResult { stdout: "56\nf4\n" }
-    expect run_command("encode out/layout.json log.csv --first-frame 7")
-      == CommandResult { stdout: "d3\n76\n" }
-  })
-}
-
-test "a slow reading isn't late from one file to the next, in a cycle of 3" with scenarios {
-  with_tool(() => {
-    write_file("readings.csv", header + "a,6,3,0,9,\nb,6,3,0,9,\nc,6,3,0,9,\n")
-    expect run_command(plan_command).exit_code == 0
-
-    // The counter is the top two bits, and then come a, b and c in turn.
-    write_file("earlier.csv", "a,b,c\n" + "1,2,3\n".repeat(256))
-    write_file("later.csv", "a,b,c\n4,5,6\n4,5,6\n")
-    expect run_command("encode out/layout.json earlier.csv")
-      == CommandResult { stdout: "01\n42\n83\n".repeat(85) + "01\n" }
-    for first_frame in [256, 65_536, 4_294_967_293] {
-      expect run_command("encode out/layout.json later.csv --first-frame {first_frame}")
-        == CommandResult { stdout: "45\n86\n" }
-    }
-  })
-}
-
-test "encode prints no frame if a cell is bad, even one that isn't due" with scenarios {
-  with_tool(() => {
-    expect run_command(plan_command).exit_code == 0
-    write_file("log.csv", "volts,x,y,heat\n5,0,1,13\n5,,1,14\n")
-    expect run_command("encode out/layout.json log.csv")
-      == refusal("log.csv: line 3: x isn't a whole number that fits 64 bits")
-  })
-}
-
-test "a lone reading's missing sample doesn't send the later ones a frame early" with scenarios {
-  with_tool(() => {
-    write_file("readings.csv", header + "v,8,1,0,200,\n")
-    expect run_command(plan_command).exit_code == 0
-    write_file("log.csv", "\nv\n1\n3\n\n\n")
-    expect run_command("encode out/layout.json log.csv") == CommandResult { stdout: "01\n03\n" }
-    write_file("log.csv", "v\n1\n\n3\n")
-    expect run_command("encode out/layout.json log.csv")
-      == refusal("log.csv: line 3: v isn't a whole number that fits 64 bits")
-  })
+fn refusal(message: Str) -> CommandResult {
+  CommandResult { exit_code: 1, stderr: "beacon: {message}\n" }
 }
 
 fn open_quote(file: Str, line: Int) -> CommandResult {
   refusal("{file}: a quote isn't closed, on line {line}")
 }
 
-test "ditto marks among the samples are refused, and quotes within a line aren't" with scenarios {
-  with_tool(() => {
-    write_file("readings.csv", header + "a,8,1,0,200,\nb,8,1,0,200,\n")
-    expect run_command("plan readings.csv --frame-bits 16 --out out").exit_code == 0
-
-    write_file("log.csv", [`a,b,note`, `1,2,"`, `3,4,"`, `5,6,x`, ""].join("\n"))
-    expect run_command("encode out/layout.json log.csv") == open_quote("log.csv", 2)
-    write_file("log.csv", [`a,b,note`, `1,2,x`, "", `3,4,"two`, `lines"`, ""].join("\r\n"))
-    expect run_command("encode out/layout.json log.csv") == open_quote("log.csv", 4)
-
-    lines = [`a,"b",note`, `1,2,"sun, then shade"`, `3,4,""""`, `"5",201,"a 3"" panel"`]
-    write_file("log.csv", lines.join("\r\n"))
-    expect run_command("encode out/layout.json log.csv")
-      == CommandResult { stdout: "0102\n0304\n05ff\n" }
-  })
+fn stale_table(path: Str) -> CommandResult {
+  advice = "Write it again by `beacon table`, and rebuild the ground station"
+  refusal("{path}: it doesn't match the layout. {advice}")
 }
 
-test "ditto marks don't make plan leave a reading out, or revise drop it" with scenarios {
-  with_tool(() => {
-    marked = header.replace("\n", ",note\n")
-      + [`a,8,1,0,200,,on the bus`, `b,8,1,0,200,,"`, `c,8,1,0,200,,"`, ""].join("\n")
-    write_file("readings.csv", marked.replace(`"`, ""))
-    expect run_command("plan readings.csv --frame-bits 24 --out a").exit_code == 0
-
-    write_file("readings.csv", marked)
-    for command in ["plan readings.csv --frame-bits 24", "revise a/layout.json readings.csv"] {
-      expect run_command("{command} --out out") == open_quote("readings.csv", 3)
-      expect read_file("out/layout.json") is none
-    }
-  })
-}
-
-test "encode refuses a layout that was edited to break a rule" with scenarios {
-  with_tool(() => {
-    expect run_command(plan_command).exit_code == 0
-    write_file("edited.json", saved("layout.json").replace(`"offset": 6`, `"offset": 5`))
-    expect run_command("encode edited.json out/samples.csv")
-      == refusal("edited.json: x and y share a bit in the same frame")
-  })
+fn changes(rows: Str) -> CommandResult {
+  CommandResult { stdout: "reading,change\n{rows.replace(" ", "\n")}\n" }
 }
 
 fn battery_layout(low: Int) -> Text {
@@ -146,130 +57,28 @@ fn battery_table(low: Int) -> Text {
     """
 }
 
-test "table prints what plan saved" with scenarios {
+const orbit_layout = """
+  \{"frame_bits": 16, "cycle": 2, "slots": [
+    \{"reading": \{"name": "mode", "width": 3, "interval": 1, "low": 0, "high": 5},
+      "offset": 1, "period": 1, "phase": 0},
+    \{"reading": \{"name": "volt", "width": 6, "interval": 2, "low": 0, "high": 60},
+      "offset": 4, "period": 2, "phase": 0},
+    \{"reading": \{"name": "amp", "width": 6, "interval": 2, "low": -30, "high": 30},
+      "offset": 10, "period": 2, "phase": 0},
+    \{"reading": \{"name": "temp", "width": 6, "interval": 2, "low": -20, "high": 40},
+      "offset": 4, "period": 2, "phase": 1}
+  ]}
+  """
+
+const dose_for_amp = header + "mode,3,1,0,5,\nvolt,6,2,0,60,\ndose,6,2,0,50,\ntemp,6,2,-20,40,\n"
+
+// The folder `a` has `orbit_layout` and its table, and readings.csv has the new list.
+fn in_orbit(new_list: Str, scene: fn()) {
   with_tool(() => {
-    expect run_command(plan_command).exit_code == 0
-    expect run_command("table out/layout.json") == CommandResult { stdout: saved("layout.c") }
-  })
-}
-
-test "table follows an edited layout, and leaves the saved table alone" with scenarios {
-  old_table = each(battery_table(5000), "")
-  with_tool(() => {
-    write_file("out/layout.json", battery_layout(5500))
-    write_file("out/layout.c", old_table)
-    expect run_command("table out/layout.json") == CommandResult { stdout: battery_table(5500) }
-    expect saved("layout.c") == old_table
-  })
-}
-
-test "table refuses a layout that breaks a rule" with scenarios {
-  with_tool(() => {
-    write_file("edited.json", battery_layout(5000).replace(`"period": 1`, `"period": 1, "x": 0`))
-    expect run_command("table edited.json") == run_command("encode edited.json log.csv")
-    write_file("edited.json", battery_layout(5000).replace(`"offset": 0`, `"offset": 5`))
-    expect run_command("table edited.json")
-      == refusal("edited.json: battery_mv lies on the counter or past the frame's end")
-  })
-}
-
-fn stale_table(path: Str) -> CommandResult {
-  advice = "Write it again by `beacon table`, and rebuild the ground station"
-  refusal("{path}: it doesn't match the layout. {advice}")
-}
-
-test "compare takes the students' own samples" with scenarios {
-  layout = cross_check.hand_layout()
-  with_tool(() => {
-    write_file("log.csv", samples.to_csv(layout, List.filled(8, List.filled(layout.slots.size, 3))))
-    expect run_command("compare log.csv") == CommandResult {
-      stdout: "On the hand-made layout, both encoders gave the same bytes for 8 frames.\n",
-    }
-  })
-}
-
-const hand_header = "mode,battery_mv,battery_ma,gyro_x,gyro_y,gyro_z,mag_x,mag_y,mag_z,sun_face,"
-  + "temp_battery,temp_radio,temp_panel,resets,antenna_out,uptime_s,rssi_dbm\n"
-
-const hand_row = "1,7400,-150,1,2,3,10,20,30,2,15,25,40,3,1,86400,-90\n"
-
-test "compare needs a row for every turn, and an empty line isn't one" with scenarios {
-  count = each(0..=9)
-  with_tool(() => {
-    rows = hand_row.repeat(count / 2) + "\n" + hand_row.repeat(count - count / 2)
-    write_file("log.csv", hand_header + rows)
-    expect run_command("compare log.csv")
-      == if count < 8 {
-        refusal("it takes at least 8 rows to compare the whole cycle, but the file has {count}")
-      } else {
-        CommandResult {
-          stdout: "On the hand-made layout, both encoders gave the same bytes for {count} frames.\n",
-        }
-      }
-  })
-}
-
-test "compare reports a bad cell before it counts the rows" with scenarios {
-  with_tool(() => {
-    write_file("log.csv", hand_header + hand_row.replace("7400", ""))
-    expect run_command("compare log.csv")
-      == refusal("log.csv: line 2: battery_mv isn't a whole number that fits 64 bits")
-  })
-}
-
-test "decode prints what it could read, and fails if that isn't everything" with scenarios {
-  with_tool(() => {
-    expect run_command(plan_command).exit_code == 0
-    stdout = "line,turn,reading,value\n1,1,volts,out_of_range\n1,1,heat,14\n"
-    write_file("pass.hex", "f4\n")
-    expect run_command("decode out/layout.json pass.hex") == CommandResult { stdout }
-
-    write_file("pass.hex", "f4\nzz\n")
-    stderr = "pass.hex: line 2: it isn't hex\nbeacon: pass.hex: not all of it could be read\n"
-    expect run_command("decode out/layout.json pass.hex")
-      == CommandResult { exit_code: 1, stdout, stderr }
-  })
-}
-
-test "decode reports every problem, and doesn't take a missing log for an empty one"
-    with scenarios {
-  with_tool(() => {
-    expect run_command(plan_command).exit_code == 0
-    expect run_command("decode out/layout.json pass.hex")
-      == refusal("pass.hex: no such file or folder")
-
-    write_file("pass.hex", "f4f4\n 8b\t\n")
-    expect run_command("decode out/layout.json pass.hex") == CommandResult {
-      exit_code: 1,
-      stdout: "line,turn,reading,value\n2,1,volts,0\n2,1,heat,damaged\n",
-      stderr: """
-        pass.hex: line 1: it's the wrong length for this layout
-        pass.hex: line 2: heat is damaged
-        beacon: pass.hex: not all of it could be read
-
-        """,
-    }
-  })
-}
-
-test "encode prints nothing if the old decoder doesn't read it back" with scenarios {
-  with_tool(() => {
-    expect run_command(plan_command).exit_code == 0
-    Legacy.decode.answer_next([])
-    expect run_command("encode out/layout.json out/samples.csv --first-frame 300")
-      == refusal("the old decoder didn't read back what was put in frame 300")
-  })
-}
-
-test "compare fails if the encoders differ only in a file's last row" with scenarios {
-  layout = cross_check.hand_layout()
-  values = List.filled(100, List.filled(layout.slots.size, 3))
-  with_tool(() => {
-    write_file("log.csv", samples.to_csv(layout, values))
-    for frame in frames.encode_all(layout, values[..99]) { Legacy.encode.answer_next(frame) }
-    Legacy.encode.answer_next([])
-    expect run_command("compare log.csv")
-      == refusal("the old encoder gives other bytes for frame 99")
+    write_file("a/layout.json", orbit_layout)
+    write_file("a/layout.c", run_command("table a/layout.json").stdout)
+    write_file("readings.csv", new_list)
+    scene()
   })
 }
 
@@ -320,81 +129,8 @@ fn decode_hex(hex: Str) -> Map<(Int, Text), Text> {
   heard
 }
 
-// This judges by SPEC.md and the files alone, and never looks at the layout.
-test "from the readings to the ground, over two files, all arrives in time, together and unwrapped" (
-  count: TurnCount,
-  shapes: [Shape; 3],
-  first_frame: u16,
-  split: TurnCount,
-  wild: [Int; 5],
-) with scenarios {
-  asked = crowded_readings(count, shapes)
-  rows = List.filled_by(20, frame => List.filled_by(asked.size, i => {
-    reading = asked[i]
-    choices = [reading.low + frame, reading.high - frame, reading.high + 1, wild[frame % 5]]
-    choices[(frame / count + i) % choices.size]
-  }))
-
-  with_tool(() => {
-    lines = asked.map(r => "{r.name},{r.width},{r.interval},{r.low},{r.high},{r.group else ""}\n")
-    write_file("readings.csv", header + lines.join(""))
-    frame_bits = 3 + shapes.sum(shape => shape.width)
-    expect run_command("plan readings.csv --frame-bits {frame_bits} --out out").exit_code == 0
-
-    earlier = encode_rows(asked, rows[..split], first_frame)
-    heard = decode_hex(earlier + encode_rows(asked, rows[split..], first_frame + split))
-    for i, reading in asked {
-      var silence = 0
-      for frame, row in rows {
-        cell = heard.get((frame, reading.name))
-        silence = if cell is none { silence + 1 } else { 0 }
-        expect silence < reading.interval
-
-        is_in_range = reading.low <= row[i] <= reading.high
-        expect cell is none or cell == if is_in_range { "{row[i]}" } else { "out_of_range" }
-        for other in asked {
-          if reading.group is not none and other.group == reading.group {
-            expect heard.has((frame, other.name)) == (cell is not none)
-          }
-        }
-      }
-    }
-  })
-}
-
-const orbit_layout = """
-  \{"frame_bits": 16, "cycle": 2, "slots": [
-    \{"reading": \{"name": "mode", "width": 3, "interval": 1, "low": 0, "high": 5},
-      "offset": 1, "period": 1, "phase": 0},
-    \{"reading": \{"name": "volt", "width": 6, "interval": 2, "low": 0, "high": 60},
-      "offset": 4, "period": 2, "phase": 0},
-    \{"reading": \{"name": "amp", "width": 6, "interval": 2, "low": -30, "high": 30},
-      "offset": 10, "period": 2, "phase": 0},
-    \{"reading": \{"name": "temp", "width": 6, "interval": 2, "low": -20, "high": 40},
-      "offset": 4, "period": 2, "phase": 1}
-  ]}
-  """
-
-const dose_for_amp = header + "mode,3,1,0,5,\nvolt,6,2,0,60,\ndose,6,2,0,50,\ntemp,6,2,-20,40,\n"
-const revise_command = "revise a/layout.json readings.csv --out out"
-
-// The folder `a` has `orbit_layout` and its table, and readings.csv has the new list.
-fn in_orbit(new_list: Str, scene: fn()) {
-  with_tool(() => {
-    write_file("a/layout.json", orbit_layout)
-    write_file("a/layout.c", run_command("table a/layout.json").stdout)
-    write_file("readings.csv", new_list)
-    scene()
-  })
-}
-
-fn changes(rows: Str) -> CommandResult {
-  CommandResult { stdout: "reading,change\n{rows.replace(" ", "\n")}\n" }
-}
-
-const spin_pair = "x,6,2,-30,30,spin\ny,6,4,-30,30,spin\n"
-
 test "one list is planned, sent, decoded, narrowed and sent again" with scenarios {
+  spin_pair = "x,6,2,-30,30,spin\ny,6,4,-30,30,spin\n"
   with_tool(() => {
     write_file("r.csv", header + "mode,3,1,0,5,bus\nvolt,12,2,5000,8600,\n" + spin_pair)
     expect run_command("plan r.csv --frame-bits 2049 --out p").stderr.contains("--frame-bits")
@@ -467,6 +203,63 @@ test "one list is planned, sent, decoded, narrowed and sent again" with scenario
         };
 
         """,
+    }
+  })
+}
+
+test "ditto marks don't make plan leave a reading out, or revise drop it" with scenarios {
+  with_tool(() => {
+    marked = header.replace("\n", ",note\n")
+      + [`a,8,1,0,200,,on the bus`, `b,8,1,0,200,,"`, `c,8,1,0,200,,"`, ""].join("\n")
+    write_file("readings.csv", marked.replace(`"`, ""))
+    expect run_command("plan readings.csv --frame-bits 24 --out a").exit_code == 0
+
+    write_file("readings.csv", marked)
+    for command in ["plan readings.csv --frame-bits 24", "revise a/layout.json readings.csv"] {
+      expect run_command("{command} --out out") == open_quote("readings.csv", 3)
+      expect read_file("out/layout.json") is none
+    }
+  })
+}
+
+// This judges by SPEC.md and the files alone, and never looks at the layout.
+test "from the readings to the ground, over two files, all arrives in time, together and unwrapped" (
+  count: TurnCount,
+  shapes: [Shape; 3],
+  first_frame: u16,
+  split: TurnCount,
+  wild: [Int; 5],
+) with scenarios {
+  asked = crowded_readings(count, shapes)
+  rows = List.filled_by(20, frame => List.filled_by(asked.size, i => {
+    reading = asked[i]
+    choices = [reading.low + frame, reading.high - frame, reading.high + 1, wild[frame % 5]]
+    choices[(frame / count + i) % choices.size]
+  }))
+
+  with_tool(() => {
+    lines = asked.map(r => "{r.name},{r.width},{r.interval},{r.low},{r.high},{r.group else ""}\n")
+    write_file("readings.csv", header + lines.join(""))
+    frame_bits = 3 + shapes.sum(shape => shape.width)
+    expect run_command("plan readings.csv --frame-bits {frame_bits} --out out").exit_code == 0
+
+    earlier = encode_rows(asked, rows[..split], first_frame)
+    heard = decode_hex(earlier + encode_rows(asked, rows[split..], first_frame + split))
+    for i, reading in asked {
+      var silence = 0
+      for frame, row in rows {
+        cell = heard.get((frame, reading.name))
+        silence = if cell is none { silence + 1 } else { 0 }
+        expect silence < reading.interval
+
+        is_in_range = reading.low <= row[i] <= reading.high
+        expect cell is none or cell == if is_in_range { "{row[i]}" } else { "out_of_range" }
+        for other in asked {
+          if reading.group is not none and other.group == reading.group {
+            expect heard.has((frame, other.name)) == (cell is not none)
+          }
+        }
+      }
     }
   })
 }
