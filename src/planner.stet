@@ -2,9 +2,9 @@
 import ./layouts {
   FrameBits, Layout, Period, Slot, counter_bits, is_for, max_cycle, max_frame_bits,
 }
-import ./packing { Block, Place }
+import ./search/plan_packing { Block, Place }
 import ./readings { Name, Reading }
-import ./weaving
+import ./search/plan_weaving
 
 pub data NoLayout { frame_bits: FrameBits, enough: FrameBits? }
 
@@ -36,7 +36,7 @@ pub fn plan(wanted: [Reading], frame_bits: FrameBits) -> Layout? {
   readings.check_names(wanted)
   grouped = Grouped.of(wanted)
   (cycle, places) =
-    try (pack(grouped.blocks, frame_bits) else weaving.weave(grouped.blocks, frame_bits))
+    try (pack(grouped.blocks, frame_bits) else plan_weaving.weave(grouped.blocks, frame_bits))
   Layout.checked(frame_bits, cycle, grouped.slots(wanted, cycle, places)) catch fault {
     panic("the planner broke a rule: {fault}")
   }
@@ -53,7 +53,7 @@ pub fn bits_that_suffice(wanted: [Reading], too_few: FrameBits) -> FrameBits? {
   readings.check_names(wanted)
   blocks = Grouped.of(wanted).blocks
   packed = bisect(too_few, max_frame_bits + 1, bits => pack(blocks, bits) is not none)
-  FrameBits.of(bisect(too_few, packed, bits => weaving.weave(blocks, bits) is not none))
+  FrameBits.of(bisect(too_few, packed, bits => plan_weaving.weave(blocks, bits) is not none))
 }
 
 // Looks for a small size that fits, strictly between the two. It tries the largest first, and
@@ -74,7 +74,7 @@ fn bisect(too_few: FrameBits, limit: Int, fits: fn(FrameBits) -> Bool) -> Int {
 fn pack(blocks: [Block], frame_bits: FrameBits) -> (Period, List<Place>)? {
   for cycle in 1..=max_cycle {
     room = try Size.of(frame_bits - counter_bits(cycle))
-    if packing.pack(blocks, cycle, room) is some(places) { return (cycle, places) }
+    if plan_packing.pack(blocks, cycle, room) is some(places) { return (cycle, places) }
   }
 
   none

@@ -2,7 +2,7 @@
 // old table show no wrong value.
 part narrowing_proofs
 
-import ./filling { Request, Turns }
+import ./search/revise_filling { Request, Turns }
 import ./frames { holds, is_encoding, is_flagged }
 import ./layouts {
   Layout, Period, Slot, have_same_turns, is_never_late, recurs_in_time, travel_together,
@@ -75,7 +75,7 @@ pub fn revise(base: Layout, wanted: [Reading], reclaim: Bool) -> Layout {
 
   // Each of the base's slots either stays or is retired now, so none of their bits is free.
   still_retired: List<Slot> = if reclaim { [] } else { base.retired }
-  found = filling.fill(requests, base.slots + still_retired, base.frame_bits, base.cycle)
+  found = revise_filling.fill(requests, base.slots + still_retired, base.frame_bits, base.cycle)
     else fail NoRoom {
       names: wanted.map(reading => reading.name).filter(name => not kept_names.has(name)),
     }

@@ -1,5 +1,5 @@
 // Which bits are taken in which turns of a cycle, in a form that's quick to search and to copy.
-import ./layouts { Period, Turn }
+import ../layouts { Period, Turn }
 
 // Has a bit for each turn.
 pub type TurnSet { words: [u64; 4] = [0; 4] }

@@ -1,5 +1,5 @@
-import ./layouts { Layout, Slot }
-import ./readings { Reading }
+import ../layouts { Layout, Slot }
+import ../readings { Reading }
 
 fn slot_of(name: Str, block: Block, place: Place, cycle: Period) -> Slot {
   reading = Reading { name, width: block.width, interval: block.interval, low: 0, high: 0 }

@@ -1,10 +1,10 @@
-// Finds places for readings in the bits that a layout leaves free. Those bits are often scattered,
-// so unlike in packing.stet, a group isn't one block. A lone reading gets a place if there is one,
-// but with more, the search is bounded and may miss places that exist.
+// The search of `revise`. It finds places for readings in the bits that a layout leaves free. Those
+// bits are often scattered, so unlike in `plan`, a group isn't one block. A lone reading gets a
+// place if there is one, but with more, the search is bounded and may miss places that exist.
 import random
-import ./layouts { FrameBits, Period, Slot, Turn, counter_bits }
-import ./packing { Gap, Style, divisors, longest_period, occupy, retry_budget }
-import ./readings { Interval, Reading }
+import ../layouts { FrameBits, Period, Slot, Turn, counter_bits }
+import ./plan_packing { Gap, Style, divisors, longest_period, occupy, retry_budget }
+import ../readings { Interval, Reading }
 
 pub data Turns { period: Period, phase: Turn }
 

@@ -1,6 +1,6 @@
-import ./layouts { Layout }
-import ./planner
-import ./readings { Name }
+import ../layouts { Layout }
+import ../planner
+import ../readings { Name }
 
 fn reading(name: Name, width: Int, interval: Int, group: Name? = none) -> Reading {
   Reading { name, width, interval, low: 0, high: 0, group }
@@ -119,7 +119,7 @@ test "a place whose turn never comes takes no bits" {
   expect fill([alone(reading("a", 7, 1))], [idle], 8, 2) is not none
 }
 
-const example: [u8] = embed "../examples/readings.csv"
+const example: [u8] = embed "../../examples/readings.csv"
 
 test "any few readings that are taken out of the example's layout find places again" {
   wanted = readings.parse(example.utf8_lossy())

@@ -1,8 +1,9 @@
-// Packs blocks of bits into the frames of a cycle. The problem is NP-hard, so this makes two greedy
-// tries and then a bounded number of perturbed ones, and it may miss a packing that exists.
+// The first search of `plan`. It packs blocks of bits into the empty frames of a cycle, one at a
+// time and at periods that divide the cycle. The problem is NP-hard, so this makes two greedy tries
+// and then a bounded number of perturbed ones, and it may miss a packing that exists.
 import random
-import ./layouts { Period, Turn }
-import ./readings { Interval }
+import ../layouts { Period, Turn }
+import ../readings { Interval }
 
 pub data Block { width: Size, interval: Interval }
 pub data Place { offset: Size, period: Period, phase: Turn }

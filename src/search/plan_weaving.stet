@@ -1,13 +1,13 @@
-// A second search, for blocks that only fit if their turns interlock closely. Unlike packing.stet,
-// it tries periods that don't divide the cycle, and it chooses phases for all the blocks of one
-// interval together. It's bounded too, so it may miss a packing that exists.
+// The second search of `plan`, for blocks that only fit if their turns interlock closely. Unlike
+// the first, it tries periods that don't divide the cycle, and it chooses phases for all the blocks
+// of one interval together. It's bounded too, so it may miss a packing that exists.
 import ./bands { Bands, TurnSet }
-import ./layouts { FrameBits, Period, Turn, counter_bits, max_cycle }
-import ./packing { Block, Place, Style, divisors, longest_period }
+import ../layouts { FrameBits, Period, Turn, counter_bits, max_cycle }
+import ./plan_packing { Block, Place, Style, divisors, longest_period }
 
 // How many steps the most promising cycle gets. The second gets half as many, the third a third,
 // and so on. A step is about as much work as looking at one band. With many more, a refusal would
-// take over three times as long as packing.stet alone.
+// take over three times as long as the first search alone.
 const step_budget = 300_000
 const steps_to_handle = 20  // What it costs to sort or place one item or opening.
 
