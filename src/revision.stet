@@ -2,7 +2,8 @@
 // old table show no wrong value.
 part narrowing_proofs
 
-import ./search/revise_filling { Request, Turns }
+import ./search/revise_filling { Request }
+import ./search/timing { Turns }
 import ./frames { holds, is_encoding, is_flagged }
 import ./layouts {
   Layout, Period, Slot, have_same_turns, is_never_late, recurs_in_time, travel_together,
@@ -133,7 +134,7 @@ fn sort_out(base: Layout, wanted: [Reading]) -> (List<Slot>, List<Request>) {
 
     in_step = staying_members(members, old_slots, base.cycle)
     others = members.filter(reading => not in_step.any(slot => slot.reading.name == reading.name))
-    turns = in_step.first().map(slot => Turns { period: slot.period, phase: slot.phase })
+    turns = in_step.first().map(slot => Turns.of(slot))
     kept.extend(in_step)
     if not others.is_empty() { requests.push(Request { readings: others, turns }) }
   }

@@ -4,6 +4,8 @@
 import random
 import ../layouts { Period, Turn }
 import ../readings { Interval }
+import ./free_bits { Gap, Gaps }
+import ./timing { Turns, divisors, longest_period }
 
 pub data Block { width: Size, interval: Interval }
 pub data Place { offset: Size, period: Period, phase: Turn }
@@ -17,12 +19,13 @@ pub type Style = tight | level
 
 // Returns a place for each block, in frames that have `room` bits. It always gives the same answer.
 pub fn pack(blocks: [Block], cycle: Period, room: Size) -> List<Place>? {
-  var packer = Packer.new(cycle, room)
-  longest = blocks.map(block => longest_period(packer.periods, block.interval))
+  periods = divisors(cycle)
+  longest = blocks.map(block => longest_period(periods, block.interval))
   var bits_needed = 0
   for i, block in blocks { bits_needed += block.width * (cycle / longest[i]) }
   if bits_needed > room * cycle or blocks.any(block => block.width > room) { return none }
 
+  var packer = Packer.new(cycle, room)
   for attempt in 0..=retry_budget / max(blocks.size, 1) {
     for style in Style.all {
       if packer.place_all(blocks, longest, style) is some(places) { return places }
@@ -34,32 +37,16 @@ pub fn pack(blocks: [Block], cycle: Period, room: Size) -> List<Place>? {
   none
 }
 
-// A period that divides the cycle leaves the same gap across the cycle's end as anywhere else.
-pub fn divisors(cycle: Period) -> List<Period> {
-  var periods = List<Period>()
-  for period in 1..=cycle {
-    if cycle % period == 0 { periods.push(period) }
-  }
-
-  periods
-}
-
-pub fn longest_period(periods: [Period], interval: Interval) -> Period {
-  periods.last_where(period => period <= interval) else panic("1 divides every cycle")
-}
-
-// A run of free bits, from `start` up to `end`.
-pub data Gap { start: Size, end: Size }
-
 type Packer {
-  room: Size,
+  whole: Gap,  // All of a frame's room.
   periods: List<Period>,
-  gaps: List<List<Gap>>,  // For each turn, all of its free bits, from the lowest.
-  noise: random.Rng?,     // Only retries have it.
+  gaps: Gaps,
+  noise: random.Rng?,  // Only retries have it.
 }
 
 fn Packer.new(cycle: Period, room: Size) -> Packer {
-  Packer { room, periods: divisors(cycle), gaps: List.filled(cycle, []), noise: none }
+  whole = Gap { start: 0, end: room }
+  Packer { whole, periods: divisors(cycle), gaps: Gaps.new(cycle, whole), noise: none }
 }
 
 // Returns a number below `count`, which is 0 except in a retry.
@@ -72,32 +59,18 @@ fn Packer.roll(edit self, count: Int) -> Int {
 fn Packer.place_all(edit self, blocks: [Block], longest: [Period], style: Style) -> List<Place>? {
   var order = List.filled_by(blocks.size, i => (longest[i], -blocks[i].width * (8 + @roll(8)), i))
   order.sort()
-  for edit gaps in @gaps {
-    gaps.clear()
-    gaps.push(Gap { start: 0, end: @room })
-  }
+  @gaps.reset(@whole)
 
   var places = List.filled(blocks.size, Place { offset: 0, period: 1, phase: 0 })
   for (_, _, i) in order {
     // A retry puts about one block anywhere that it fits, to get away from the greedy choices.
     is_gamble = @roll(blocks.size + 1) == 1
     place = try @choose(blocks[i], style, is_gamble)
-    for turn in place.phase..@gaps.size by place.period {
-      occupy(edit @gaps[turn], place.offset, place.offset + blocks[i].width)
-    }
-
+    @gaps.occupy(place.offset, blocks[i].width, Turns { period: place.period, phase: place.phase })
     places[i] = place
   }
 
   places
-}
-
-// Takes these bits out of the gap that has them.
-pub fn occupy(edit gaps: List<Gap>, start: Size, end: Size) {
-  at = gaps.find_where(gap => end <= gap.end) else panic("a block only goes in a gap")
-  gap = gaps.remove(at)
-  if end < gap.end { gaps.insert(at, Gap { start: end, end: gap.end }) }
-  if gap.start < start { gaps.insert(at, Gap { start: gap.start, end: start }) }
 }
 
 fn Packer.choose(edit self, block: Block, style: Style, is_gamble: Bool) -> Place? {
@@ -110,7 +83,6 @@ fn Packer.choose(edit self, block: Block, style: Style, is_gamble: Bool) -> Plac
   }
 }
 
-// `cost` counts the block's own bits in a cycle, and the ones that it leaves free just below it.
 data Option { place: Place, cost: Int }
 
 fn Packer.options(self, block: Block) -> List<Option> {
@@ -118,29 +90,10 @@ fn Packer.options(self, block: Block) -> List<Option> {
   for period in @periods {
     if period > block.interval { break }
     for phase in 0..period {
-      if @lowest_option(block.width, period, phase) is some(option) { options.push(option) }
+      (offset, cost) = @gaps.lowest(block.width, Turns { period, phase }) else continue
+      options.push(Option { place: Place { offset, period, phase }, cost })
     }
   }
 
   options
-}
-
-// Finds the lowest bits that are free in all of these turns. They may lie below other blocks.
-fn Packer.lowest_option(self, width: Size, period: Period, phase: Turn) -> Option? {
-  var offset: Size = 0
-  loop {
-    var cost = 0, is_settled = true
-    for turn in phase..@gaps.size by period {
-      gap = try @gaps[turn].first_where(gap => max(gap.start, offset) + width <= gap.end)
-
-      // If it has to move up, the turns before this one need another look.
-      if gap.start > offset and turn > phase { is_settled = false }
-      offset = max(gap.start, offset)
-      cost += offset + width - gap.start
-    }
-
-    if is_settled {
-      return Option { place: Place { offset, period, phase }, cost }
-    }
-  }
 }

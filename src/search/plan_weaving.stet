@@ -1,9 +1,10 @@
 // The second search of `plan`, for blocks that only fit if their turns interlock closely. Unlike
 // the first, it tries periods that don't divide the cycle, and it chooses phases for all the blocks
 // of one interval together. It's bounded too, so it may miss a packing that exists.
-import ./bands { Bands, TurnSet }
 import ../layouts { FrameBits, Period, Turn, counter_bits, max_cycle }
-import ./plan_packing { Block, Place, Style, divisors, longest_period }
+import ./free_bits { Bands, TurnSet }
+import ./plan_packing { Block, Place, Style }
+import ./timing { divisors, longest_period }
 
 // How many steps the most promising cycle gets. The second gets half as many, the third a third,
 // and so on. A step is about as much work as looking at one band. With many more, a refusal would

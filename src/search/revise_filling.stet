@@ -3,10 +3,10 @@
 // place if there is one, but with more, the search is bounded and may miss places that exist.
 import random
 import ../layouts { FrameBits, Period, Slot, Turn, counter_bits }
-import ./plan_packing { Gap, Style, divisors, longest_period, occupy, retry_budget }
 import ../readings { Interval, Reading }
-
-pub data Turns { period: Period, phase: Turn }
+import ./free_bits { Gap, Gaps, cut_out }
+import ./plan_packing { Style, retry_budget }
+import ./timing { Turns, divisors, longest_period }
 
 // Readings that need places in the same turns, which may be fixed already.
 pub data Request { readings: List<Reading>, turns: Turns? } where not readings.is_empty()
@@ -24,8 +24,8 @@ pub fn fill(
 ) -> List<Slot>? {
   claim if requests.is_empty() { result is some(slots) and slots.is_empty() }
 
-  free = List.filled_by(cycle, turn => free_gaps(taken, frame_bits, cycle, turn))
-  var filler = Filler { periods: divisors(cycle), gaps: [], noise: none }
+  free = gaps_around(taken, frame_bits, cycle)
+  var filler = Filler { periods: divisors(cycle), gaps: free, noise: none }
 
   // Frequent readings go first, then those with no choice of turns, and then wide ones.
   var queue = requests.sorted_by(
@@ -58,10 +58,11 @@ fn Request.interval(self) -> Interval {
   @readings.map(reading => reading.interval).min() else panic("a request has a reading")
 }
 
-fn free_gaps(taken: [Slot], frame_bits: FrameBits, cycle: Period, turn: Size) -> List<Gap> {
-  var gaps: List<Gap> = [Gap { start: counter_bits(cycle), end: frame_bits }]
+fn gaps_around(taken: [Slot], frame_bits: FrameBits, cycle: Period) -> Gaps {
+  var gaps = Gaps.new(cycle, Gap { start: counter_bits(cycle), end: frame_bits })
   for slot in taken {
-    if slot.is_due(turn) { occupy(edit gaps, slot.offset, slot.end()) }
+    // A retired place that was edited by hand may have a phase that never comes.
+    if slot.phase < slot.period { gaps.occupy(slot.offset, slot.reading.width, Turns.of(slot)) }
   }
 
   gaps
@@ -69,8 +70,8 @@ fn free_gaps(taken: [Slot], frame_bits: FrameBits, cycle: Period, turn: Size) ->
 
 type Filler {
   periods: List<Period>,
-  gaps: List<List<Gap>>,  // For each turn, all of its free bits, from the lowest.
-  noise: random.Rng?,     // Only retries have it.
+  gaps: Gaps,
+  noise: random.Rng?,  // Only retries have it.
 }
 
 // Returns a number below `count`, which is 0 except in a retry.
@@ -86,9 +87,7 @@ fn Filler.place_until_stuck(edit self, queue: [Request], style: Style) -> List<L
     is_gamble = @roll(queue.size + 1) == 1
     slots = @choose(request, style, is_gamble) else break
     for slot in slots {
-      for turn in slot.phase..@gaps.size by slot.period {
-        occupy(edit @gaps[turn], slot.offset, slot.end())
-      }
+      @gaps.occupy(slot.offset, slot.reading.width, Turns.of(slot))
     }
 
     placed.push(slots)
@@ -121,28 +120,6 @@ fn Filler.turns_for(self, request: Request) -> List<Turns> {
     .flat_map(period => List.filled_by(period, phase => Turns { period, phase }))
 }
 
-// The bits that are free in all of these turns.
-fn Filler.gaps_in(self, turns: Turns) -> List<Gap> {
-  var gaps = @gaps[turns.phase]
-  for turn in turns.phase + turns.period..@gaps.size by turns.period {
-    gaps = intersection(gaps, @gaps[turn])
-  }
-
-  gaps
-}
-
-fn intersection(a: [Gap], b: [Gap]) -> List<Gap> {
-  var both = List<Gap>(), i = 0, j = 0
-  while i < a.size and j < b.size {
-    start = max(a[i].start, b[j].start)
-    end = min(a[i].end, b[j].end)
-    if start < end { both.push(Gap { start, end }) }
-    if a[i].end < b[j].end { i += 1 } else { j += 1 }
-  }
-
-  both
-}
-
 // Puts each reading in turn in the cheapest gap that holds it. A retry may use either end of that.
 fn Filler.fit(
   edit self,
@@ -151,14 +128,14 @@ fn Filler.fit(
   style: Style,
   is_gamble: Bool,
 ) -> Option? {
-  var gaps = @gaps_in(turns)
+  var gaps = @gaps.common_to(turns)
   var option = Option { slots: [], period: turns.period, cost: 0 }
   for reading in members {
     roomy = gaps.filter(gap => gap.start + reading.width <= gap.end)
     cheapest = try roomy.find_min_by(gap => cost(gap, style))
     chosen = roomy[if is_gamble { @roll(roomy.size) } else { cheapest }]
     offset = if @roll(2) == 0 { chosen.start } else { chosen.end - reading.width }
-    occupy(edit gaps, offset, offset + reading.width)
+    cut_out(edit gaps, offset, offset + reading.width)
     option.cost += cost(chosen, style)
     option.slots.push(Slot { reading, offset, period: turns.period, phase: turns.phase })
   }
