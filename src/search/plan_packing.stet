@@ -1,17 +1,14 @@
 // The first search of `plan`. It packs blocks of bits into the empty frames of a cycle, one at a
 // time and at periods that divide the cycle. The problem is NP-hard, so this makes two greedy tries
 // and then a bounded number of perturbed ones, and it may miss a packing that exists.
-import random
 import ../layouts { Period, Turn }
 import ../readings { Interval }
 import ./free_bits { Gap, Gaps }
+import ./retries { Noise, retry_count }
 import ./timing { Turns, divisors, longest_period }
 
 pub data Block { width: Size, interval: Interval }
 pub data Place { offset: Size, period: Period, phase: Turn }
-
-// How many blocks each style may place in its retries. Few blocks get many tries, and many get few.
-pub const retry_budget = 4000
 
 // :tight fills one frame before it starts the next, which keeps room for wide, slow blocks. :level
 // fills them evenly, so that periods such as 2, 3 and 5 can lie in bands with little waste between.
@@ -26,12 +23,12 @@ pub fn pack(blocks: [Block], cycle: Period, room: Size) -> List<Place>? {
   if bits_needed > room * cycle or blocks.any(block => block.width > room) { return none }
 
   var packer = Packer.new(cycle, room)
-  for attempt in 0..=retry_budget / max(blocks.size, 1) {
+  for attempt in 0..=retry_count(blocks.size) {
     for style in Style.all {
       if packer.place_all(blocks, longest, style) is some(places) { return places }
     }
 
-    packer.noise = random.new(u64(attempt))
+    packer.noise = Noise.for_retry(attempt)
   }
 
   none
@@ -41,30 +38,25 @@ type Packer {
   whole: Gap,  // All of a frame's room.
   periods: List<Period>,
   gaps: Gaps,
-  noise: random.Rng?,  // Only retries have it.
+  noise: Noise,
 }
 
 fn Packer.new(cycle: Period, room: Size) -> Packer {
   whole = Gap { start: 0, end: room }
-  Packer { whole, periods: divisors(cycle), gaps: Gaps.new(cycle, whole), noise: none }
-}
-
-// Returns a number below `count`, which is 0 except in a retry.
-fn Packer.roll(edit self, count: Int) -> Int {
-  if edit @noise is some(rng) { rng.below(count) } else { 0 }
+  Packer { whole, periods: divisors(cycle), gaps: Gaps.new(cycle, whole), noise: Noise.off() }
 }
 
 // Frequent blocks go first, since they need the same bits free in many frames. Among those of one
 // period, wide ones go first, so that narrow ones can fill the gaps.
 fn Packer.place_all(edit self, blocks: [Block], longest: [Period], style: Style) -> List<Place>? {
-  var order = List.filled_by(blocks.size, i => (longest[i], -blocks[i].width * (8 + @roll(8)), i))
+  var order =
+    List.filled_by(blocks.size, i => (longest[i], -blocks[i].width * (8 + @noise.roll(8)), i))
   order.sort()
   @gaps.reset(@whole)
 
   var places = List.filled(blocks.size, Place { offset: 0, period: 1, phase: 0 })
   for (_, _, i) in order {
-    // A retry puts about one block anywhere that it fits, to get away from the greedy choices.
-    is_gamble = @roll(blocks.size + 1) == 1
+    is_gamble = @noise.should_gamble(blocks.size)
     place = try @choose(blocks[i], style, is_gamble)
     @gaps.occupy(place.offset, blocks[i].width, Turns { period: place.period, phase: place.phase })
     places[i] = place
@@ -75,7 +67,7 @@ fn Packer.place_all(edit self, blocks: [Block], longest: [Period], style: Style)
 
 fn Packer.choose(edit self, block: Block, style: Style, is_gamble: Bool) -> Place? {
   var options = @options(block)
-  if edit @noise is some(rng) { rng.shuffle(edit options) }
+  @noise.shuffle(edit options)
   if is_gamble { return options.first()?.place }
   match style {
     :tight => options.min_by(option => (option.cost, -option.place.offset))?.place

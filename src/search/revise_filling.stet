@@ -1,11 +1,11 @@
 // The search of `revise`. It finds places for readings in the bits that a layout leaves free. Those
 // bits are often scattered, so unlike in `plan`, a group isn't one block. A lone reading gets a
 // place if there is one, but with more, the search is bounded and may miss places that exist.
-import random
 import ../layouts { FrameBits, Period, Slot, Turn, counter_bits }
 import ../readings { Interval, Reading }
 import ./free_bits { Gap, Gaps, cut_out }
-import ./plan_packing { Style, retry_budget }
+import ./plan_packing { Style }
+import ./retries { Noise, retry_count }
 import ./timing { Turns, divisors, longest_period }
 
 // Readings that need places in the same turns, which may be fixed already.
@@ -25,7 +25,7 @@ pub fn fill(
   claim if requests.is_empty() { result is some(slots) and slots.is_empty() }
 
   free = gaps_around(taken, frame_bits, cycle)
-  var filler = Filler { periods: divisors(cycle), gaps: free, noise: none }
+  var filler = Filler { periods: divisors(cycle), gaps: free, noise: Noise.off() }
 
   // Frequent readings go first, then those with no choice of turns, and then wide ones.
   var queue = requests.sorted_by(
@@ -37,7 +37,7 @@ pub fn fill(
   )
 
   count = requests.sum(request => request.readings.size)
-  for attempt in 0..=min(max_retries, retry_budget / max(count, 1)) {
+  for attempt in 0..=min(max_retries, retry_count(count)) {
     var stuck = 0
     for style in Style.all {
       filler.gaps = free
@@ -48,7 +48,7 @@ pub fn fill(
 
     // What found no room gets the first choice next time.
     queue.insert(0, queue.remove(stuck))
-    filler.noise = random.new(u64(attempt))
+    filler.noise = Noise.for_retry(attempt)
   }
 
   none
@@ -68,23 +68,13 @@ fn gaps_around(taken: [Slot], frame_bits: FrameBits, cycle: Period) -> Gaps {
   gaps
 }
 
-type Filler {
-  periods: List<Period>,
-  gaps: Gaps,
-  noise: random.Rng?,  // Only retries have it.
-}
-
-// Returns a number below `count`, which is 0 except in a retry.
-fn Filler.roll(edit self, count: Int) -> Int {
-  if edit @noise is some(rng) { rng.below(count) } else { 0 }
-}
+type Filler { periods: List<Period>, gaps: Gaps, noise: Noise }
 
 // Returns the slots of each request, up to the first that finds no room.
 fn Filler.place_until_stuck(edit self, queue: [Request], style: Style) -> List<List<Slot>> {
   var placed = List<List<Slot>>()
   for request in queue {
-    // A retry puts about one request anywhere that it fits, to get away from the greedy choices.
-    is_gamble = @roll(queue.size + 1) == 1
+    is_gamble = @noise.should_gamble(queue.size)
     slots = @choose(request, style, is_gamble) else break
     for slot in slots {
       @gaps.occupy(slot.offset, slot.reading.width, Turns.of(slot))
@@ -101,10 +91,8 @@ data Option { slots: List<Slot>, period: Period, cost: Int }
 fn Filler.choose(edit self, request: Request, style: Style, is_gamble: Bool) -> List<Slot>? {
   var members = request.readings.sorted_by(reading => -reading.width)
   var choices = @turns_for(request)
-  if edit @noise is some(rng) {
-    rng.shuffle(edit members)
-    rng.shuffle(edit choices)
-  }
+  @noise.shuffle(edit members)
+  @noise.shuffle(edit choices)
 
   options = choices.filter_map(turns => @fit(members, turns, style, is_gamble))
   if is_gamble { return options.first()?.slots }
@@ -133,8 +121,8 @@ fn Filler.fit(
   for reading in members {
     roomy = gaps.filter(gap => gap.start + reading.width <= gap.end)
     cheapest = try roomy.find_min_by(gap => cost(gap, style))
-    chosen = roomy[if is_gamble { @roll(roomy.size) } else { cheapest }]
-    offset = if @roll(2) == 0 { chosen.start } else { chosen.end - reading.width }
+    chosen = roomy[if is_gamble { @noise.roll(roomy.size) } else { cheapest }]
+    offset = if @noise.roll(2) == 0 { chosen.start } else { chosen.end - reading.width }
     cut_out(edit gaps, offset, offset + reading.width)
     option.cost += cost(chosen, style)
     option.slots.push(Slot { reading, offset, period: turns.period, phase: turns.phase })

@@ -1,3 +1,4 @@
+import random
 import ../layouts { Layout }
 import ../planner
 import ../readings { Name }
