@@ -2,8 +2,9 @@
 import ./layouts {
   FrameBits, Layout, Period, Slot, counter_bits, is_for, max_cycle, max_frame_bits,
 }
-import ./search/plan_packing { Block, Place }
 import ./readings { Name, Reading }
+import ./search/plan_blocks { Block, Place }
+import ./search/plan_packing
 import ./search/plan_weaving
 
 pub data NoLayout { frame_bits: FrameBits, enough: FrameBits? }

@@ -2,13 +2,13 @@
 // old table show no wrong value.
 part narrowing_proofs
 
-import ./search/revise_filling { Request }
-import ./search/timing { Turns }
 import ./frames { holds, is_encoding, is_flagged }
 import ./layouts {
   Layout, Period, Slot, have_same_turns, is_never_late, recurs_in_time, travel_together,
 }
 import ./readings { Name, Reading, has_distinct_names }
+import ./search/revise_filling { Request }
+import ./search/timing { Turns }
 
 pub data NoRoom { names: List<Name> }
 

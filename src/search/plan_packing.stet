@@ -2,17 +2,10 @@
 // time and at periods that divide the cycle. The problem is NP-hard, so this makes two greedy tries
 // and then a bounded number of perturbed ones, and it may miss a packing that exists.
 import ../layouts { Period, Turn }
-import ../readings { Interval }
 import ./free_bits { Gap, Gaps }
+import ./plan_blocks { Block, Place, Style }
 import ./retries { Noise, retry_count }
 import ./timing { Turns, divisors, longest_period }
-
-pub data Block { width: Size, interval: Interval }
-pub data Place { offset: Size, period: Period, phase: Turn }
-
-// :tight fills one frame before it starts the next, which keeps room for wide, slow blocks. :level
-// fills them evenly, so that periods such as 2, 3 and 5 can lie in bands with little waste between.
-pub type Style = tight | level
 
 // Returns a place for each block, in frames that have `room` bits. It always gives the same answer.
 pub fn pack(blocks: [Block], cycle: Period, room: Size) -> List<Place>? {

@@ -3,7 +3,7 @@
 // of one interval together. It's bounded too, so it may miss a packing that exists.
 import ../layouts { FrameBits, Period, Turn, counter_bits, max_cycle }
 import ./free_bits { Bands, TurnSet }
-import ./plan_packing { Block, Place, Style }
+import ./plan_blocks { Block, Place, Style }
 import ./timing { divisors, longest_period }
 
 // How many steps the most promising cycle gets. The second gets half as many, the third a third,

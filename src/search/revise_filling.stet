@@ -4,12 +4,14 @@
 import ../layouts { FrameBits, Period, Slot, Turn, counter_bits }
 import ../readings { Interval, Reading }
 import ./free_bits { Gap, Gaps, cut_out }
-import ./plan_packing { Style }
 import ./retries { Noise, retry_count }
 import ./timing { Turns, divisors, longest_period }
 
 // Readings that need places in the same turns, which may be fixed already.
 pub data Request { readings: List<Reading>, turns: Turns? } where not readings.is_empty()
+
+// Which of the gaps that can hold a reading it gets.
+type Preference = smallest_gap | lowest_gap
 
 // A try looks through all the free bits, however few readings it places.
 const max_retries = 250
@@ -39,9 +41,9 @@ pub fn fill(
   count = requests.sum(request => request.readings.size)
   for attempt in 0..=min(max_retries, retry_count(count)) {
     var stuck = 0
-    for style in Style.all {
+    for preference in Preference.all {
       filler.gaps = free
-      placed = filler.place_until_stuck(queue, style)
+      placed = filler.place_until_stuck(queue, preference)
       if placed.size == queue.size { return placed.flat_map(slots => slots) }
       stuck = placed.size
     }
@@ -71,11 +73,15 @@ fn gaps_around(taken: [Slot], frame_bits: FrameBits, cycle: Period) -> Gaps {
 type Filler { periods: List<Period>, gaps: Gaps, noise: Noise }
 
 // Returns the slots of each request, up to the first that finds no room.
-fn Filler.place_until_stuck(edit self, queue: [Request], style: Style) -> List<List<Slot>> {
+fn Filler.place_until_stuck(
+  edit self,
+  queue: [Request],
+  preference: Preference,
+) -> List<List<Slot>> {
   var placed = List<List<Slot>>()
   for request in queue {
     is_gamble = @noise.should_gamble(queue.size)
-    slots = @choose(request, style, is_gamble) else break
+    slots = @choose(request, preference, is_gamble) else break
     for slot in slots {
       @gaps.occupy(slot.offset, slot.reading.width, Turns.of(slot))
     }
@@ -88,13 +94,18 @@ fn Filler.place_until_stuck(edit self, queue: [Request], style: Style) -> List<L
 
 data Option { slots: List<Slot>, period: Period, cost: Int }
 
-fn Filler.choose(edit self, request: Request, style: Style, is_gamble: Bool) -> List<Slot>? {
+fn Filler.choose(
+  edit self,
+  request: Request,
+  preference: Preference,
+  is_gamble: Bool,
+) -> List<Slot>? {
   var members = request.readings.sorted_by(reading => -reading.width)
   var choices = @turns_for(request)
   @noise.shuffle(edit members)
   @noise.shuffle(edit choices)
 
-  options = choices.filter_map(turns => @fit(members, turns, style, is_gamble))
+  options = choices.filter_map(turns => @fit(members, turns, preference, is_gamble))
   if is_gamble { return options.first()?.slots }
   options.min_by(option => (-option.period, option.cost))?.slots
 }
@@ -113,27 +124,27 @@ fn Filler.fit(
   edit self,
   members: [Reading],
   turns: Turns,
-  style: Style,
+  preference: Preference,
   is_gamble: Bool,
 ) -> Option? {
   var gaps = @gaps.common_to(turns)
   var option = Option { slots: [], period: turns.period, cost: 0 }
   for reading in members {
     roomy = gaps.filter(gap => gap.start + reading.width <= gap.end)
-    cheapest = try roomy.find_min_by(gap => cost(gap, style))
+    cheapest = try roomy.find_min_by(gap => cost(gap, preference))
     chosen = roomy[if is_gamble { @noise.roll(roomy.size) } else { cheapest }]
     offset = if @noise.roll(2) == 0 { chosen.start } else { chosen.end - reading.width }
     cut_out(edit gaps, offset, offset + reading.width)
-    option.cost += cost(chosen, style)
+    option.cost += cost(chosen, preference)
     option.slots.push(Slot { reading, offset, period: turns.period, phase: turns.phase })
   }
 
   option
 }
 
-fn cost(gap: Gap, style: Style) -> Int {
-  match style {
-    :tight => gap.end - gap.start
-    :level => gap.start
+fn cost(gap: Gap, preference: Preference) -> Int {
+  match preference {
+    :smallest_gap => gap.end - gap.start
+    :lowest_gap => gap.start
   }
 }
