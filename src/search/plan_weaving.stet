@@ -75,8 +75,7 @@ fn search(items: [Item], cycle: Period, room: Size, steps: Int) -> List<Place>? 
   if steps < steps_to_handle * items.size { return none }
 
   queues = queues_for(items, cycle, room)
-  can_stack = items.any(item => 2 * item.width <= room)
-  styles = Style.all.filter(style => can_stack or style is :tight)
+  styles = styles_for(items, room)
   places = List.filled(items.size, Place { offset: 0, period: 1, phase: 0 })
   var weaver = Weaver { cycle, places, steps: steps - steps_to_handle * items.size }, detours = 0
   while weaver.has_more and weaver.steps > 0 {
@@ -92,6 +91,13 @@ fn search(items: [Item], cycle: Period, room: Size, steps: Int) -> List<Place>? 
   }
 
   none
+}
+
+// If every item takes over half the room, no frame holds two. Each then lies at offset 0, where the
+// styles choose alike, so a second would only waste steps.
+fn styles_for(items: [Item], room: Size) -> List<Style> {
+  can_share_a_frame = items.any(item => 2 * item.width <= room)
+  Style.all.filter(style => can_share_a_frame or style is :tight)
 }
 
 // The orders in which to place the items: frequent ones first, with or without the narrow ones left
@@ -123,40 +129,89 @@ data Weaver {
   has_more: Bool = true,  // Whether another detour would allow more choices.
 }
 
-// Places all of the queue, with at most `detours` choices that aren't the likeliest. Each choice
-// gives one period to as many as will fit of the leading items of one interval.
+// Places all of the queue, with at most `detours` choices that aren't the likeliest.
 fn Weaver.finish(edit self, draft: Draft, queue: [Item], style: Style, detours: Int) -> Bool {
-  interval = queue.first()?.interval else return true
+  if queue.is_empty() { return true }
+
+  var choices = @choices_for(queue), detours_left = detours
+  while @advance(edit choices, draft) {
+    if detours_left < 0 {
+      @has_more = true
+      return false
+    }
+
+    var fuller = copy draft
+    count = @spread(edit fuller, choices.batch, choices.ordered_openings(), style)
+    if count == 0 {
+      choices.drop_period()  // The first item fits none of its openings, whatever their order.
+      continue
+    }
+
+    if @finish(fuller, queue[count..], style, detours_left) { return true }
+    detours_left = detours - 1  // Each choice after the first is one detour.
+  }
+
+  false
+}
+
+// The ways to place the front of a queue, from the likeliest. Each gives one period to as many of
+// the batch as will fit, and has a stride that says which phases they get.
+data Choices {
+  batch: [Item],                 // The leading items of one interval.
+  rivals: List<Period>,          // The recurring intervals that still need places after those.
+  period: Int,                   // It counts down, from just above the batch's interval.
+  openings: List<Opening> = [],  // This period's.
+  stride_number: Int = 0,
+  stride_count: Int = 0,
+}
+
+fn Weaver.choices_for(edit self, queue: [Item]) -> Choices {
+  interval = queue[0].interval
   batch = queue[..queue.find_where(item => item.interval != interval) else queue.size]
-  rivals = @recurring_intervals(queue[batch.size..])
+  Choices { batch, rivals: @recurring_intervals(queue[batch.size..]), period: interval + 1 }
+}
+
+// Moves on to the next stride, or else to the next shorter period that has openings. Returns false
+// if there's none, or the steps run out.
+fn Weaver.advance(edit self, edit choices: Choices, draft: Draft) -> Bool {
+  choices.stride_number += 1
+  if choices.stride_number < choices.stride_count { return true }
+
+  narrowest = choices.batch[choices.batch.size - 1]
 
   // An item that needs just one turn gains nothing from more.
-  shortest = if interval == @cycle { interval } else { 1 }
-  var detours_left = detours
-  for period in reverse shortest..=interval {
+  shortest = if narrowest.interval == @cycle { @cycle } else { 1 }
+  for period in reverse shortest..choices.period {
     if @steps <= 0 { return false }
-    openings = @openings(draft, batch[batch.size - 1], period)
-    if openings.is_empty() { continue }
-
-    does_order_matter = not rivals.is_empty() and batch.size > 1 and openings.size > 2
-    for choice in 0..=if does_order_matter { period / 2 } else { 0 } {
-      if detours_left < 0 {
-        @has_more = true
-        return false
-      }
-
-      // Phases that lie a rival's period apart get in the way of the same few of its phases.
-      stride = if choice == 0 { rivals.first() else 1 } else { choice }
-      ordered = in_strides(openings, stride)
-      var fuller = copy draft
-      count = @spread(edit fuller, batch, clustered(ordered, rivals), style)
-      if count == 0 { break }
-      if @finish(fuller, queue[count..], style, detours_left) { return true }
-      detours_left = detours - 1
+    openings = @openings(draft, narrowest, period)
+    if not openings.is_empty() {
+      choices.begin_period(period, openings)
+      return true
     }
   }
 
   false
+}
+
+fn Choices.begin_period(edit self, period: Period, take openings: List<Opening>) {
+  // A stride spaces the batch's phases, to leave the rivals theirs. That takes a rival, at least
+  // two items to space, and more openings than those two would use up anyway.
+  does_stride_matter = not @rivals.is_empty() and @batch.size > 1 and openings.size > 2
+
+  // A stride of over half the period is just a shorter one taken backward.
+  @stride_count = if does_stride_matter { 1 + period / 2 } else { 1 }
+  @stride_number = 0
+  @period = period
+  @openings = openings
+}
+
+fn Choices.drop_period(edit self) { @stride_count = 0 }
+
+fn Choices.ordered_openings(self) -> List<Opening> {
+  // Phases that lie a rival's period apart get in the way of the same few of its phases. So that
+  // stride comes first, and then 1, 2 and so on.
+  stride = if @stride_number == 0 { @rivals.first() else 1 } else { @stride_number }
+  clustered(in_strides(@openings, stride), @rivals)
 }
 
 // Returns the intervals that need more than one turn in a cycle, in order.
@@ -229,8 +284,9 @@ fn in_strides(openings: [Opening], stride: Period) -> List<Opening> {
   ordered
 }
 
-// Puts each item in the first opening that suits the style, until one finds no room. Returns how
-// many it placed.
+// Puts each item in an opening, until one finds no room, and returns how many it placed. :tight
+// takes the first opening with room. :level moves on to a later one if it's lower by the item's
+// whole width.
 fn Weaver.spread(
   edit self,
   edit draft: Draft,
@@ -253,6 +309,8 @@ fn Weaver.spread(
       if opening.extra * item.width > draft.spare { continue }
       if best is some((_, lowest)) and offset + item.width > lowest { continue }
       best = (at, offset)
+
+      // No later opening can be a whole width lower than an offset that's less than one.
       if style is :tight or offset < item.width { break }
     }
 
