@@ -1,7 +1,8 @@
 // Checks our frames against the old C code.
+import ./c_tables { c_table, hand_layout, is_table_of }
 import ./frames { Frame, Sample, is_run }
 import ./layouts { Layout, Slot, is_in_frame }
-import ./legacy { Decoded, Field, Legacy, Row, Table }
+import ./legacy { Decoded, Field, Legacy }
 import ./readings { Reading }
 
 pub type Mismatch =
@@ -16,62 +17,6 @@ Mismatch is Shown {
       :misread_by_old_station(number) => "a station with the old table would misread frame {number}"
       :other_bytes(number) => "the old encoder gives other bytes for frame {number}"
     }
-  }
-}
-
-spec fn is_row_of(row: Row, slot: Slot) -> Bool {
-  row.name == slot.reading.name
-    and row.offset == slot.offset
-    and row.width == slot.reading.width
-    and row.period == slot.period
-    and row.phase == slot.phase
-    and row.low == slot.origin()
-    and row.high == slot.reading.high
-}
-
-spec fn is_table_of(old_table: Table, layout: Layout) -> Bool {
-  old_table.frame_bits == layout.frame_bits
-    and old_table.cycle == layout.cycle
-    and old_table.rows.size == layout.slots.size
-    and every i, row in old_table.rows { is_row_of(row, layout.slots[i]) }
-}
-
-pub fn old_table(layout: Layout) -> Table {
-  claim is_table_of(result, layout)
-
-  rows = layout.slots.map(slot => Row {
-    name: slot.reading.name,
-    offset: u16(slot.offset),
-    width: u16(slot.reading.width),
-    period: u16(slot.period),
-    phase: u16(slot.phase),
-    low: slot.origin(),
-    high: slot.reading.high,
-  })
-
-  Table { frame_bits: u16(layout.frame_bits), cycle: u16(layout.cycle), rows }
-}
-
-// The old table doesn't say what was required, so each reading's interval is taken to be its
-// period.
-pub fn hand_layout() -> Layout {
-  claim any Legacy.hand_table() returned given { is_table_of(given, result) }
-
-  hand = Legacy.hand_table()
-  slots = hand.rows.map(row => {
-    reading = Reading {
-      name: row.name,
-      width: row.width,
-      interval: row.period,
-      low: row.low,
-      high: row.high,
-    }
-
-    Slot { reading, offset: row.offset, period: row.period, phase: row.phase }
-  })
-
-  Layout.checked(hand.frame_bits, hand.cycle, slots) catch fault {
-    panic("legacy/hand_table.c is wrong: {fault}")
   }
 }
 
@@ -117,7 +62,7 @@ pub fn verified_frames(layout: Layout, samples: [Sample], first_frame: Size = 0)
   claim if succeeds { was_read_back(result, layout, samples, first_frame) }
 
   encoded = frames.encode_all(layout, samples, first_frame)
-  decoded = Legacy.decode(old_table(layout), encoded)
+  decoded = Legacy.decode(c_table(layout), encoded)
   for i, sample in samples {
     number = first_frame + i
     if decoded.get(i) != meaning(layout, number, sample) { fail Mismatch.misread(number) }
@@ -193,7 +138,7 @@ pub fn check_old_station(base: Layout, revised: Layout, samples: [Sample], run: 
   }
 
   kept_as = kept_rows(base, revised)
-  decoded = Legacy.decode(old_table(base), run)
+  decoded = Legacy.decode(c_table(base), run)
   for number, sample in samples {
     expected = meaning_to_old_station(base, revised, kept_as, number, sample)
     if decoded.get(number) != expected { fail Mismatch.misread_by_old_station(number) }

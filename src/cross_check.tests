@@ -49,7 +49,7 @@ test "one different bit is noticed in any frame" {
 
 test "a decoder that changes a value, or drops a frame, is noticed" {
   layout = hand_layout()
-  var decoded = Legacy.decode(old_table(layout), frames.encode_all(layout, hand_samples()))
+  var decoded = Legacy.decode(c_table(layout), frames.encode_all(layout, hand_samples()))
   if each(true, false) { decoded[5].fields[1].value = :good(0) } else { decoded.truncate(5) }
   Legacy.decode.answer_next(decoded)
   expect verified_frames(layout, hand_samples()) fails Mismatch.misread(5)
@@ -61,7 +61,7 @@ test "any misreading is noticed in any frame, which is named by its number" {
   layout = hand_layout()
   at = each(0, 6, 255, 299)
   values = List.filled(300, layout.slots.map(slot => slot.reading.low))
-  var decoded = Legacy.decode(old_table(layout), frames.encode_all(layout, values, 1001))
+  var decoded = Legacy.decode(c_table(layout), frames.encode_all(layout, values, 1001))
   match each(Misreading.all) {
     :wrong_turn => decoded[at].turn += 1
     :wrong_value => decoded[at].fields[0].value = :out_of_range
@@ -110,7 +110,7 @@ test "any misreading by an old station is noticed in any frame" {
   at = each(0, 6, 47)
   values = List.filled(48, revised.slots.map(slot => slot.reading.low))
   sent = frames.encode_all(revised, values)
-  var decoded = Legacy.decode(old_table(base), sent)
+  var decoded = Legacy.decode(c_table(base), sent)
   match each(Misreading.all) {
     :wrong_turn => decoded[at].turn += 1
     :wrong_value => decoded[at].fields[1].value = :out_of_range

@@ -1,6 +1,6 @@
 // Shows what the old ground decoder makes of a log of frames.
 import codec
-import ./cross_check
+import ./c_tables { c_table }
 import ./layouts { Layout }
 import ./legacy { Decoded, Legacy, Table, Value }
 
@@ -16,12 +16,12 @@ table BadFrame | message: Str {
 
 // A radio garbles some frames, so one that can't be read doesn't cost the rest of the pass.
 pub fn decode_log(layout: Layout, log: [u8]) -> Report {
-  old_table = cross_check.old_table(layout)
+  ground_table = c_table(layout)
   var report = Report { csv: "line,turn,reading,value\n", problems: [] }
   for index, text in log.utf8_lossy().trim_prefix("\u{feff}").lines() {
     if text.is_blank() { continue }
     line = index + 1
-    decoded = decode_line(old_table, text) catch e {
+    decoded = decode_line(ground_table, text) catch e {
       report.problems.push("line {line}: {e.message}")
       continue
     }
@@ -36,9 +36,9 @@ pub fn decode_log(layout: Layout, log: [u8]) -> Report {
   report
 }
 
-fn decode_line(old_table: Table, text: Str) -> Decoded {
+fn decode_line(ground_table: Table, text: Str) -> Decoded {
   frame = codec.from_hex(text.trim()) else fail BadFrame.not_hex
-  decoded = Legacy.decode(old_table, [frame]) catch refusal {
+  decoded = Legacy.decode(ground_table, [frame]) catch refusal {
     match refusal {
       :bad_length(_) => fail BadFrame.wrong_length
       :bad_turn(_) => fail BadFrame.wrong_turn

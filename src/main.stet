@@ -8,6 +8,7 @@ import cli
 import file_trees
 import io
 import system
+import ./c_tables
 import ./cross_check
 import ./frames { Frame, Sample }
 import ./ground

@@ -1,4 +1,5 @@
 import random
+import ./c_tables { c_table }
 import ./cross_check
 import ./legacy { Legacy }
 import ./samples
@@ -25,8 +26,7 @@ test "in the tightest frame, the ground hears everything in time and groups toge
   )
   layout = planned(wanted, bits_that_suffice(wanted, 1) else panic("seven readings always fit"))
   sent = cross_check.verified_frames(layout, samples.generate(layout))
-  heard = Legacy.decode(cross_check.old_table(layout), sent)
-    .map(frame => frame.fields.map(field => field.row))
+  heard = Legacy.decode(c_table(layout), sent).map(frame => frame.fields.map(field => field.row))
 
   for i, wish in wishes {
     expect heard.any(rows => rows.has(i))
@@ -44,7 +44,7 @@ test "in the tightest frame, the ground hears everything in time and groups toge
 }
 
 test "it fits what was fitted by hand, in no more bits" {
-  hand = cross_check.hand_layout()
+  hand = c_tables.hand_layout()
   expect planned(hand.slots.map(slot => slot.reading), hand.frame_bits).cycle == 8
 }
 

@@ -1,5 +1,5 @@
 import random
-import ./cross_check
+import ./c_tables { c_table }
 import ./legacy { Legacy }
 import ./samples
 
@@ -222,7 +222,7 @@ test "over a series of revisions, what's kept and what's retired follow the mode
 // This goes by names alone, as someone at the station would.
 fn shows_no_wrong_value(station: Layout, flying: Layout) -> Bool {
   values = samples.generate(flying)
-  heard = Legacy.decode(cross_check.old_table(station), frames.encode_all(flying, values))
+  heard = Legacy.decode(c_table(station), frames.encode_all(flying, values))
   for number, sample in values {
     for field in heard[number].fields {
       if field.value is :out_of_range { continue }
@@ -250,7 +250,7 @@ test "the old decoder shows no wrong value with any table since the last reclaim
 // The values that were in range come through, and the flag comes in place of any other.
 fn shows_just_the_range(station: Layout, flying: Layout, wanted: [Reading], value: Int) -> Bool {
   values = List.filled(flying.cycle, List.filled(wanted.size, value))
-  heard = Legacy.decode(cross_check.old_table(station), frames.encode_all(flying, values))
+  heard = Legacy.decode(c_table(station), frames.encode_all(flying, values))
   fields = heard.flat_map(frame => frame.fields)
   wanted.all(reading => {
     own = fields.filter(field => station.slots[field.row].reading.name == reading.name)

@@ -4,7 +4,7 @@ part of main
 fn compare(samples_file: cli.File?) -> Text {
   claim if succeeds {
     any cross_check.compare_encoders(values) returned _ {
-      result == agreement(values.size) and any cross_check.hand_layout() returned layout {
+      result == agreement(values.size) and any c_tables.hand_layout() returned layout {
         match samples_file {
           some(file) => has_samples(file, layout, values)
           none => samples.generate(layout) returned values
@@ -15,7 +15,7 @@ fn compare(samples_file: cli.File?) -> Text {
 
   claim if succeeds { cross_check.agreed_on_every_turn() }
 
-  layout = cross_check.hand_layout()
+  layout = c_tables.hand_layout()
   values = match samples_file {
     some(file) => load(file, text => samples.from_csv(layout, text))
     none => samples.generate(layout)

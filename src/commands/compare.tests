@@ -7,7 +7,7 @@ const hand_header = "mode,battery_mv,battery_ma,gyro_x,gyro_y,gyro_z,mag_x,mag_y
 const hand_row = "1,7400,-150,1,2,3,10,20,30,2,15,25,40,3,1,86400,-90\n"
 
 test "compare takes the students' own samples" with scenarios {
-  layout = cross_check.hand_layout()
+  layout = c_tables.hand_layout()
   with_tool(() => {
     write_file("log.csv", samples.to_csv(layout, List.filled(8, List.filled(layout.slots.size, 3))))
     expect run_command("compare log.csv") == CommandResult {
@@ -41,7 +41,7 @@ test "compare reports a bad cell before it counts the rows" with scenarios {
 }
 
 test "compare fails if the encoders differ only in a file's last row" with scenarios {
-  layout = cross_check.hand_layout()
+  layout = c_tables.hand_layout()
   values = List.filled(100, List.filled(layout.slots.size, 3))
   with_tool(() => {
     write_file("log.csv", samples.to_csv(layout, values))
