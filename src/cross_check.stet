@@ -1,4 +1,5 @@
-// Checks our frames against the old C code.
+// Checks our frames against the old C code. Here "old" always means that code. An "earlier station"
+// is one that still has the table of the base, which is the layout that was revised.
 import ./c_tables { c_table, hand_layout, is_table_of }
 import ./frames { Frame, Sample, is_run }
 import ./layouts { Layout, Slot, is_in_frame }
@@ -7,14 +8,15 @@ import ./readings { Reading }
 
 pub type Mismatch =
   | misread(frame_number: Size)
-  | misread_by_old_station(frame_number: Size)
+  | misread_by_earlier_station(frame_number: Size)
   | other_bytes(frame_number: Size)
 
 Mismatch is Shown {
   fn text(self) -> Text {
     match self {
       :misread(number) => "the old decoder didn't read back what was put in frame {number}"
-      :misread_by_old_station(number) => "a station with the old table would misread frame {number}"
+      :misread_by_earlier_station(number) =>
+        "a station with the old table would misread frame {number}"
       :other_bytes(number) => "the old encoder gives other bytes for frame {number}"
     }
   }
@@ -65,21 +67,22 @@ pub fn verified_frames(layout: Layout, samples: [Sample], first_frame: Size = 0)
   decoded = Legacy.decode(c_table(layout), encoded)
   for i, sample in samples {
     number = first_frame + i
-    if decoded.get(i) != meaning(layout, number, sample) { fail Mismatch.misread(number) }
+    expected = meaning(layout, number, row => arrival(layout.slots[row].reading, sample[row]))
+
+    // What we expect is right, even for a frame that's then refused.
+    prove is_heard(expected, layout, number, sample)
+    if decoded.get(i) != expected { fail Mismatch.misread(number) }
   }
 
   encoded
 }
 
-// What the ground should learn from a frame.
-fn meaning(layout: Layout, frame_number: Size, sample: [Int]) -> Decoded {
-  claim is_heard(result, layout, frame_number, sample)
-
+// What a station with this layout's table should make of a frame. `shown` gives each row's value.
+fn meaning(layout: Layout, frame_number: Size, shown: fn(Size) -> legacy.Value) -> Decoded {
   turn = frame_number % layout.cycle
   var fields = List<Field>()
   for row, slot in layout.slots {
-    if not slot.is_due(turn) { continue }
-    fields.push(Field { row, value: arrival(slot.reading, sample[row]) })
+    if slot.is_due(turn) { fields.push(Field { row, value: shown(row) }) }
   }
 
   Decoded { turn, fields }
@@ -89,8 +92,8 @@ fn arrival(reading: Reading, value: Int) -> legacy.Value {
   if reading.allows(value) { :good(value) } else { :out_of_range }
 }
 
-// An old table's row shows its reading as it was sent if it's kept or narrowed, and otherwise the
-// flag.
+// A row of the base's table shows its reading as it was sent if it's kept or narrowed, and
+// otherwise the flag.
 spec fn is_shown_for(shown: legacy.Value, row: Slot, revised: Layout, sample: [Int]) -> Bool {
   if any slot in revised.slots { slot.continues(row) } {
     any i, slot in revised.slots {
@@ -104,7 +107,7 @@ spec fn is_shown_for(shown: legacy.Value, row: Slot, revised: Layout, sample: [I
 }
 
 // A station with the base's table has the frame's turn, and shows just its rows that are due.
-spec fn is_heard_by_old_station(
+spec fn is_heard_by_earlier_station(
   heard: Decoded,
   base: Layout,
   revised: Layout,
@@ -125,61 +128,46 @@ spec fn is_heard_by_old_station(
 }
 
 // Fails unless the old decoder, with the base's table, reads the revised frames as it should.
-pub fn check_old_station(base: Layout, revised: Layout, samples: [Sample], run: [Frame]) {
+pub fn check_earlier_station(base: Layout, revised: Layout, samples: [Sample], run: [Frame]) {
   claim if succeeds {
     any Legacy.decode(given, sent) returned heard {
       is_table_of(given, base)
         and sent == run
         and heard.size >= samples.size
         and every i, sample in samples {
-          is_heard_by_old_station(heard[i], base, revised, i, sample)
+          is_heard_by_earlier_station(heard[i], base, revised, i, sample)
         }
     }
   }
 
-  kept_as = kept_rows(base, revised)
+  successors = successors_of(base, revised)
   decoded = Legacy.decode(c_table(base), run)
   for number, sample in samples {
-    expected = meaning_to_old_station(base, revised, kept_as, number, sample)
-    if decoded.get(number) != expected { fail Mismatch.misread_by_old_station(number) }
+    expected = meaning(base, number, row => {
+      at = successors[row] else return :out_of_range
+      arrival(revised.slots[at].reading, sample[at])
+    })
+
+    // As above, this holds even for a frame that's then refused.
+    prove is_heard_by_earlier_station(expected, base, revised, number, sample)
+    if decoded.get(number) != expected { fail Mismatch.misread_by_earlier_station(number) }
   }
 }
 
-// For each of the base's rows, `kept_as` has the revised slot that continues it, if there is one.
-spec fn lists_kept_rows(kept_as: [Size?], base: Layout, revised: Layout) -> Bool {
-  kept_as.size == base.slots.size and every i, row in base.slots {
-    match kept_as[i] {
+// A row's successor is the revised slot that continues it, whether it's kept or narrowed.
+spec fn lists_successors(successors: [Size?], base: Layout, revised: Layout) -> Bool {
+  successors.size == base.slots.size and every i, row in base.slots {
+    match successors[i] {
       some(at) => at < revised.slots.size and revised.slots[at].continues(row)
       none => every slot in revised.slots { not slot.continues(row) }
     }
   }
 }
 
-fn kept_rows(base: Layout, revised: Layout) -> List<Size?> {
-  claim lists_kept_rows(result, base, revised)
+fn successors_of(base: Layout, revised: Layout) -> List<Size?> {
+  claim lists_successors(result, base, revised)
 
   base.slots.map(row => revised.slots.find_where(slot => slot.continues(row)))
-}
-
-fn meaning_to_old_station(
-  base: Layout,
-  revised: Layout,
-  kept_as: [Size?],
-  frame_number: Size,
-  sample: [Int],
-) -> Decoded {
-  proved require lists_kept_rows(kept_as, base, revised)
-  claim is_heard_by_old_station(result, base, revised, frame_number, sample)
-
-  turn = frame_number % base.cycle
-  var fields = List<Field>()
-  for row, slot in base.slots {
-    if not slot.is_due(turn) { continue }
-    value = kept_as[row].map(i => arrival(revised.slots[i].reading, sample[i])) else :out_of_range
-    fields.push(Field { row, value })
-  }
-
-  Decoded { turn, fields }
 }
 
 // The old encoder was given this sample as this frame, and returned these bytes.

@@ -80,31 +80,36 @@ fn without_mode() -> Layout {
   Layout.checked(hand.frame_bits, hand.cycle, hand.slots[1..].reversed(), [hand.slots[0]])
 }
 
-test "an old station has to show a dropped reading as flagged, and zeros won't do" {
+test "an earlier station has to show a dropped reading as flagged, and zeros won't do" {
   revised = without_mode()
   values = samples.generate(revised)
-  check_old_station(hand_layout(), revised, values, frames.encode_all(revised, values))
+  check_earlier_station(hand_layout(), revised, values, frames.encode_all(revised, values))
 
   forgetful = Layout.checked(revised.frame_bits, revised.cycle, revised.slots)
   sent = frames.encode_all(forgetful, values)
-  expect check_old_station(hand_layout(), forgetful, values, sent) fails :misread_by_old_station(0)
+  expect check_earlier_station(
+    hand_layout(),
+    forgetful,
+    values,
+    sent,
+  ) fails :misread_by_earlier_station(0)
 }
 
-test "an old station has to show a narrowed reading as it was sent, and shifted codes won't do" {
+test "an earlier station has to show a narrowed reading as it was sent, and shifted codes won't do" {
   hand = hand_layout()
   var slots = hand.slots
   slots[0].reading.low += 1
   shifted = Layout.checked(hand.frame_bits, hand.cycle, slots)
   values = samples.generate(shifted)
   sent = frames.encode_all(shifted, values)
-  expect check_old_station(hand, shifted, values, sent) fails :misread_by_old_station(0)
+  expect check_earlier_station(hand, shifted, values, sent) fails :misread_by_earlier_station(0)
 
   slots[0].coded_from = hand.slots[0].reading.low
   narrowed = Layout.checked(hand.frame_bits, hand.cycle, slots)
-  check_old_station(hand, narrowed, values, frames.encode_all(narrowed, values))
+  check_earlier_station(hand, narrowed, values, frames.encode_all(narrowed, values))
 }
 
-test "any misreading by an old station is noticed in any frame" {
+test "any misreading by an earlier station is noticed in any frame" {
   base = hand_layout()
   revised = without_mode()
   at = each(0, 6, 47)
@@ -120,5 +125,5 @@ test "any misreading by an old station is noticed in any frame" {
   }
 
   Legacy.decode.answer_next(decoded)
-  expect check_old_station(base, revised, values, sent) fails :misread_by_old_station(at)
+  expect check_earlier_station(base, revised, values, sent) fails :misread_by_earlier_station(at)
 }

@@ -15,11 +15,11 @@ spec fn is_revised_from(base: Layout, file: cli.File, reclaim: Bool, layout: Lay
 }
 
 fn revise(layout_file: cli.File, readings_file: cli.File, options: Revise) -> Text {
-  // As in `plan`, what's written is what was checked, and an old station has read it too.
+  // As in `plan`, what's written is what was checked, and an earlier station has read it too.
   claim before save_new_folder(folder, files) {
     compare returned _
       and folder == options.out
-      and any cross_check.check_old_station(base, layout, values, sent) returned _ {
+      and any cross_check.check_earlier_station(base, layout, values, sent) returned _ {
         has_layout(layout_file, base)
           and agrees_with_saved_tables(layout_file, base)
           and is_revised_from(base, readings_file, options.reclaim, layout)

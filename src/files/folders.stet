@@ -23,7 +23,7 @@ fn check_and_save(folder: cli.File, layout: Layout, base: Layout? = none) -> Tex
   values = samples.generate(layout)
   encoded = cross_check.verified_frames(layout, values)
   if base is some(earlier) {
-    cross_check.check_old_station(earlier, layout, values, encoded)
+    cross_check.check_earlier_station(earlier, layout, values, encoded)
   }
 
   comparison = compare(none)
