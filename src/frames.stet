@@ -1,7 +1,7 @@
 // The encoder that replaces legacy/encoder.c. legacy/beacon.h describes the format.
 import codec
 import ./layouts {
-  Layout, Offset, Period, Slot, arrives_in_time, counter_bits, is_in_frame, uses_bit,
+  Layout, Offset, Period, Slot, arrives_within, counter_bits, is_in_frame, uses_bit,
 }
 import ./readings { flag }
 
@@ -117,7 +117,8 @@ pub proof fn no_reading_is_late(
   }
 
   // A Layout's claim covers every frame number, and so the one where the ground starts.
-  prove arrives_in_time(layout.slots[row], layout.cycle, first_frame + start)
+  spec slot = layout.slots[row]
+  prove arrives_within(slot, slot.reading.interval, layout.cycle, first_frame + start)
 }
 
 // A file that carries on from an earlier one makes one run with it, so nothing is late in between.

@@ -1,7 +1,7 @@
 // Which bits each reading has, and in which frames. The planner, a file and the old C table all
 // only propose slots: `Layout.checked` decides, and the claims say what it lets through.
 import json { Json }
-import ./readings { Name, Reading, flag, has_room }
+import ./readings { Interval, Name, Reading, flag, has_room }
 
 // These limits are the old decoder's.
 pub const max_frame_bits = 2048
@@ -75,18 +75,24 @@ spec fn share_no_bit(a: Slot, b: Slot, cycle: Period) -> Bool {
   }
 }
 
-pub spec fn arrives_in_time(slot: Slot, cycle: Period, start: Int) -> Bool {
-  any wait in 0..slot.reading.interval { is_in_frame(slot, cycle, start + wait) }
+pub spec fn arrives_within(slot: Slot, interval: Interval, cycle: Period, start: Int) -> Bool {
+  any wait in 0..interval { is_in_frame(slot, cycle, start + wait) }
+}
+
+pub spec fn meets_interval(slot: Slot, interval: Interval, cycle: Period) -> Bool {
+  every start: Size { arrives_within(slot, interval, cycle, start) }
 }
 
 pub spec fn is_never_late(slot: Slot, cycle: Period) -> Bool {
-  every start: Size { arrives_in_time(slot, cycle, start) }
+  meets_interval(slot, slot.reading.interval, cycle)
+}
+
+pub spec fn travel_together(a: Slot, b: Slot, cycle: Period) -> Bool {
+  every frame: Size { is_in_frame(a, cycle, frame) == is_in_frame(b, cycle, frame) }
 }
 
 spec fn keep_group(a: Slot, b: Slot, cycle: Period) -> Bool {
-  a.reading.group is none
-    or a.reading.group != b.reading.group
-    or every frame: Size { is_in_frame(a, cycle, frame) == is_in_frame(b, cycle, frame) }
+  a.reading.group is none or a.reading.group != b.reading.group or travel_together(a, b, cycle)
 }
 
 spec fn can_coexist(a: Slot, b: Slot, cycle: Period) -> Bool {
@@ -210,7 +216,7 @@ pub fn Layout.checked(
   for i, slot in slots {
     name = slot.reading.name
     if slot.offset < counter_bits(cycle) or slot.end() > frame_bits { fail Fault.misplaced(name) }
-    if not recurs_in_time(slot, cycle) { fail Fault.late(name) }
+    if not recurs_within(slot, slot.reading.interval, cycle) { fail Fault.late(name) }
     for j in 0..i { check_pair(slot, slots[j], cycle) }
   }
 
@@ -240,29 +246,30 @@ fn check_retired(frame_bits: FrameBits, cycle: Period, slots: [Slot], retired: [
   }
 }
 
-pub fn recurs_in_time(slot: Slot, cycle: Period) -> Bool {
-  claim result == is_never_late(slot, cycle)
+// Whether the slot's turns meet this interval, which needn't be its own reading's.
+pub fn recurs_within(slot: Slot, interval: Interval, cycle: Period) -> Bool {
+  claim result == meets_interval(slot, interval, cycle)
 
   for turn in 0..cycle {
-    if not is_due_in_time(slot, cycle, turn) { return false }
+    if not is_due_within(slot, interval, cycle, turn) { return false }
   }
 
-  prove every start: Size { arrives_in_time(slot, cycle, start) } by {
-    every_cycle_is_alike(slot, cycle, start)
+  prove every start: Size { arrives_within(slot, interval, cycle, start) } by {
+    every_cycle_is_alike(slot, interval, cycle, start)
   }
 
   true
 }
 
-fn is_due_in_time(slot: Slot, cycle: Period, start: Turn) -> Bool {
-  claim result == arrives_in_time(slot, cycle, start)
+fn is_due_within(slot: Slot, interval: Interval, cycle: Period, start: Turn) -> Bool {
+  claim result == arrives_within(slot, interval, cycle, start)
 
-  for wait in 0..min(slot.reading.interval, cycle) {
+  for wait in 0..min(interval, cycle) {
     if slot.is_due((start + wait) % cycle) { return true }
   }
 
   // To wait for longer than a cycle only brings the same turns again.
-  prove every wait in 0..slot.reading.interval { not is_in_frame(slot, cycle, start + wait) } by {
+  prove every wait in 0..interval { not is_in_frame(slot, cycle, start + wait) } by {
     // Whole cycles can be taken off the wait.
     prove (start + wait) % cycle == (start + wait % cycle) % cycle
     prove not is_in_frame(slot, cycle, start + wait % cycle)
@@ -271,9 +278,9 @@ fn is_due_in_time(slot: Slot, cycle: Period, start: Turn) -> Bool {
   false
 }
 
-proof fn every_cycle_is_alike(slot: Slot, cycle: Period, start: Size) {
-  require arrives_in_time(slot, cycle, start % cycle)
-  claim arrives_in_time(slot, cycle, start)
+proof fn every_cycle_is_alike(slot: Slot, interval: Interval, cycle: Period, start: Size) {
+  require arrives_within(slot, interval, cycle, start % cycle)
+  claim arrives_within(slot, interval, cycle, start)
 }
 
 fn check_pair(slot: Slot, earlier: Slot, cycle: Period) {
@@ -309,18 +316,13 @@ fn overlap(a: Slot, b: Slot, cycle: Period) -> Bool {
   false
 }
 
-pub spec fn travel_together(a: Slot, b: Slot, cycle: Period) -> Bool {
-  every frame: Size { is_in_frame(a, cycle, frame) == is_in_frame(b, cycle, frame) }
-}
+pub proof fn same_turns_are_as_timely(a: Slot, b: Slot, interval: Interval, cycle: Period) {
+  require meets_interval(a, interval, cycle), travel_together(a, b, cycle)
+  claim meets_interval(b, interval, cycle)
 
-pub proof fn same_turns_are_as_timely(a: Slot, b: Slot, cycle: Period) {
-  require is_never_late(a, cycle), travel_together(a, b, cycle)
-  require a.reading.interval == b.reading.interval
-  claim is_never_late(b, cycle)
-
-  prove every start: Size { arrives_in_time(b, cycle, start) } by {
+  prove every start: Size { arrives_within(b, interval, cycle, start) } by {
     // A wait may end past the largest Size, but its frame has the turn of one in the first cycle.
-    prove every wait in 0..a.reading.interval {
+    prove every wait in 0..interval {
       is_in_frame(a, cycle, start + wait) == is_in_frame(b, cycle, start + wait)
     } by {
       spec turn = (start + wait) % cycle

@@ -50,6 +50,12 @@ spec fn has_slot_for(slots: [Slot], reading: Reading) -> Bool {
   any slot in slots { slot.reading.name == reading.name }
 }
 
+spec fn is_member_in_old_place(slot: Slot, members: [Reading], old_slots: Map<Name, Slot>) -> Bool {
+  members.has(slot.reading)
+    and old_slots.get(slot.reading.name) is some(row)
+    and slot.continues(row)
+}
+
 // The members are only narrowed, and their old slots came in time and together.
 spec fn can_all_stay(members: [Reading], old_slots: Map<Name, Slot>, cycle: Period) -> Bool {
   every reading in members {
@@ -73,4 +79,30 @@ proof fn narrowed_group_can_stay(members: [Reading], old_slots: Map<Name, Slot>,
   }
 
   claim can_all_stay(members, old_slots, base.cycle)
+}
+
+// In a group that's only narrowed, every member has the most urgent one's old turns. So any of them
+// can lead, and none is left behind.
+proof fn narrowed_turns_suit_all(
+  members: [Reading],
+  old_slots: Map<Name, Slot>,
+  urgent: Reading,
+  cycle: Period,
+) {
+  require members.has(urgent)
+  claim if can_all_stay(members, old_slots, cycle) {
+    old_slots.get(urgent.name) is some(row) and every slot: Slot {
+      if is_member_in_old_place(slot, members, old_slots) {
+        travel_together(row, slot, cycle) and meets_interval(slot, urgent.interval, cycle)
+      }
+    }
+  }
+
+  if can_all_stay(members, old_slots, cycle) and old_slots.get(urgent.name) is some(row) {
+    prove every slot: Slot {
+      if travel_together(row, slot, cycle) { meets_interval(slot, urgent.interval, cycle) }
+    } by {
+      layouts.same_turns_are_as_timely(row, slot, urgent.interval, cycle)
+    }
+  }
 }

@@ -4,7 +4,8 @@ part narrowing_proofs
 
 import ./frames { holds, is_encoding, is_flagged }
 import ./layouts {
-  Layout, Period, Slot, have_same_turns, is_never_late, recurs_in_time, travel_together,
+  Layout, Period, Slot, have_same_turns, is_never_late, meets_interval, recurs_within,
+  travel_together,
 }
 import ./readings { Name, Reading, has_distinct_names }
 import ./search/revise_filling { Request }
@@ -144,52 +145,16 @@ fn sort_out(base: Layout, wanted: [Reading]) -> (List<Slot>, List<Request>) {
 
 // Returns the slots of a group's members that keep their places. The group takes the first's turns.
 fn staying_members(members: [Reading], old_slots: Map<Name, Slot>, cycle: Period) -> List<Slot> {
-  claim every slot in result {
-    members.has(slot.reading)
-      and old_slots.get(slot.reading.name) is some(row)
-      and slot.continues(row)
-  }
-
+  claim every slot in result { is_member_in_old_place(slot, members, old_slots) }
   claim if can_all_stay(members, old_slots, cycle) {
     every reading in members { has_slot_for(result, reading) }
   }
 
   able = members.filter_map(reading => stay(try old_slots.get(reading.name), reading, cycle))
   urgent = members.min_by(reading => reading.interval) else panic("a group has a member")
-
-  // If they're only narrowed, all are able to stay, and all have the urgent one's old turns.
-  prove if can_all_stay(members, old_slots, cycle) {
-    every reading in members { has_slot_for(able, reading) }
-  }
-
-  prove every slot in able {
-    members.has(slot.reading)
-      and old_slots.get(slot.reading.name) is some(row)
-      and slot.continues(row)
-  }
-
-  prove if can_all_stay(members, old_slots, cycle) {
-    old_slots.get(urgent.name) is some(row)
-      and every slot in able { travel_together(row, slot, cycle) }
-  }
-
-  leader = able.first_where(slot => suits(slot, urgent, cycle)) else return []
+  proof narrowed_turns_suit_all(members, old_slots, urgent, cycle)
+  leader = able.first_where(slot => recurs_within(slot, urgent.interval, cycle)) else return []
   able.filter(slot => have_same_turns(slot, leader, cycle))
-}
-
-// Whether the slot's turns meet this reading's interval.
-fn suits(slot: Slot, reading: Reading, cycle: Period) -> Bool {
-  claim every row: Slot {
-    if is_never_late(row, cycle)
-        and travel_together(row, slot, cycle)
-        and row.reading.interval == reading.interval {
-      result
-    }
-  } by {
-    layouts.same_turns_are_as_timely(row, Slot { ..slot, reading, coded_from: none }, cycle)
-  }
-
-  recurs_in_time(Slot { ..slot, reading, coded_from: none }, cycle)
 }
 
 // Returns the reading in its old place, if it can stay there.
@@ -204,7 +169,7 @@ fn stay(old_slot: Slot, reading: Reading, cycle: Period) -> Slot? {
   // An old station adds each code to the `low` in its own table, so the codes can't change.
   coded_from = if reading.low > old_slot.origin() { old_slot.origin() } else { none }
   slot = Slot { ..old_slot, reading, coded_from }
-  if recurs_in_time(slot, cycle) { slot } else { none }
+  if recurs_within(slot, reading.interval, cycle) { slot } else { none }
 }
 
 // A CSV row for each reading, with what became of it.

@@ -40,7 +40,7 @@ fn timely_turns(interval: Int, cycle: Period) -> List<Int> {
   for period in 1..=cycle {
     for phase in 0..period {
       slot = slot_of("r", Block { width: 1, interval }, Place { offset: 0, period, phase }, cycle)
-      if not layouts.recurs_in_time(slot, cycle) { continue }
+      if not layouts.recurs_within(slot, interval, cycle) { continue }
       bits = List.filled_by(cycle, turn => if slot.is_due(turn) { 1 << turn } else { 0 })
       found.push_unique(bits.sum())
     }
