@@ -72,17 +72,17 @@ pub fn revise(base: Layout, wanted: [Reading], reclaim: Bool) -> Layout {
   }
 
   readings.check_names(wanted)
-  (kept, requests) = sort_out(base, wanted)
-  kept_names = Set.of(kept.map(slot => slot.reading.name))
+  (staying, requests) = sort_out(base, wanted)
+  staying_names = Set.of(staying.map(slot => slot.reading.name))
 
   // Each of the base's slots either stays or is retired now, so none of their bits is free.
   still_retired: List<Slot> = if reclaim { [] } else { base.retired }
   found = revise_filling.fill(requests, base.slots + still_retired, base.frame_bits, base.cycle)
     else fail NoRoom {
-      names: wanted.map(reading => reading.name).filter(name => not kept_names.has(name)),
+      names: wanted.map(reading => reading.name).filter(name => not staying_names.has(name)),
     }
 
-  placed = kept + found
+  placed = staying + found
   slots = in_order_of(wanted, placed)
   vacated = base.slots.filter(row => not slots.any(slot => slot.continues(row)))
   prove if only_narrows(wanted, base) {
@@ -107,7 +107,7 @@ fn in_order_of(wanted: [Reading], slots: [Slot]) -> List<Slot> {
   wanted.map(reading => Slot { ..places[reading.name], reading })
 }
 
-// Returns the slots of the readings that are kept or narrowed, and requests for all the others.
+// Returns the slots of the readings that stay, whether kept or narrowed, and requests for the rest.
 fn sort_out(base: Layout, wanted: [Reading]) -> (List<Slot>, List<Request>) {
   claim every slot in result.0 { wanted.has(slot.reading) and is_unmoved(slot, base) }
   claim if only_narrows(wanted, base) {
@@ -119,12 +119,12 @@ fn sort_out(base: Layout, wanted: [Reading]) -> (List<Slot>, List<Request>) {
   old_slots = Map.of(base.slots, slot => (slot.reading.name, slot))
   prove every row in base.slots { old_slots.get(row.reading.name) == row }
 
-  var kept = List<Slot>(), requests = List<Request>()
+  var staying = List<Slot>(), requests = List<Request>()
   for _, members in groups {
-    invariant every slot in kept { wanted.has(slot.reading) and is_unmoved(slot, base) }
+    invariant every slot in staying { wanted.has(slot.reading) and is_unmoved(slot, base) }
     invariant if only_narrows(wanted, base) {
       requests.is_empty() and every key, group in groups {
-        _rest.has(key) or every reading in group { has_slot_for(kept, reading) }
+        _rest.has(key) or every reading in group { has_slot_for(staying, reading) }
       }
     }
 
@@ -136,11 +136,11 @@ fn sort_out(base: Layout, wanted: [Reading]) -> (List<Slot>, List<Request>) {
     in_step = staying_members(members, old_slots, base.cycle)
     others = members.filter(reading => not in_step.any(slot => slot.reading.name == reading.name))
     turns = in_step.first().map(slot => Turns.of(slot))
-    kept.extend(in_step)
+    staying.extend(in_step)
     if not others.is_empty() { requests.push(Request { readings: others, turns }) }
   }
 
-  (kept, requests)
+  (staying, requests)
 }
 
 // Returns the slots of a group's members that keep their places. The group takes the first's turns.
