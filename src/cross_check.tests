@@ -2,6 +2,26 @@ import ./samples
 
 fn hand_samples() -> List<Sample> { samples.generate(hand_layout()) }
 
+// The hand-made layout in reverse order, with its first reading retired.
+fn without_mode() -> Layout {
+  hand = hand_layout()
+  Layout.checked(hand.frame_bits, hand.cycle, hand.slots[1..].reversed(), [hand.slots[0]])
+}
+
+type Misreading = wrong_turn | wrong_value | lost_field | extra_field | lost_frames
+
+// Spoils the frame at this position. A wrong value goes in `good_field`, which mustn't be flagged
+// yet.
+fn misread(edit decoded: List<Decoded>, at: Size, good_field: Size, how: Misreading) {
+  match how {
+    :wrong_turn => decoded[at].turn += 1
+    :wrong_value => decoded[at].fields[good_field].value = :out_of_range
+    :lost_field => _ = decoded[at].fields.pop()
+    :extra_field => decoded[at].fields.push(Field { row: 0, value: :good(0) })
+    :lost_frames => decoded.truncate(at)
+  }
+}
+
 test "the encoders agree at the ends of every range" { compare_encoders(hand_samples()) }
 
 test "the encoders agree on any frame" (frame_number: Size, steps: [u32; 17], wild: [Int?; 17]) {
@@ -55,29 +75,14 @@ test "a decoder that changes a value, or drops a frame, is noticed" {
   expect verified_frames(layout, hand_samples()) fails Mismatch.misread(5)
 }
 
-type Misreading = wrong_turn | wrong_value | lost_field | extra_field | lost_frames
-
 test "any misreading is noticed in any frame, which is named by its number" {
   layout = hand_layout()
   at = each(0, 6, 255, 299)
   values = List.filled(300, layout.slots.map(slot => slot.reading.low))
   var decoded = Legacy.decode(c_table(layout), frames.encode_all(layout, values, 1001))
-  match each(Misreading.all) {
-    :wrong_turn => decoded[at].turn += 1
-    :wrong_value => decoded[at].fields[0].value = :out_of_range
-    :lost_field => _ = decoded[at].fields.pop()
-    :extra_field => decoded[at].fields.push(Field { row: 0, value: :good(0) })
-    :lost_frames => decoded.truncate(at)
-  }
-
+  misread(edit decoded, at, 0, each(Misreading.all))
   Legacy.decode.answer_next(decoded)
   expect verified_frames(layout, values, 1001) fails Mismatch.misread(1001 + at)
-}
-
-// The hand-made layout in reverse order, with its first reading retired.
-fn without_mode() -> Layout {
-  hand = hand_layout()
-  Layout.checked(hand.frame_bits, hand.cycle, hand.slots[1..].reversed(), [hand.slots[0]])
 }
 
 test "an earlier station has to show a dropped reading as flagged, and zeros won't do" {
@@ -116,14 +121,7 @@ test "any misreading by an earlier station is noticed in any frame" {
   values = List.filled(48, revised.slots.map(slot => slot.reading.low))
   sent = frames.encode_all(revised, values)
   var decoded = Legacy.decode(c_table(base), sent)
-  match each(Misreading.all) {
-    :wrong_turn => decoded[at].turn += 1
-    :wrong_value => decoded[at].fields[1].value = :out_of_range
-    :lost_field => _ = decoded[at].fields.pop()
-    :extra_field => decoded[at].fields.push(Field { row: 0, value: :good(0) })
-    :lost_frames => decoded.truncate(at)
-  }
-
+  misread(edit decoded, at, 1, each(Misreading.all))
   Legacy.decode.answer_next(decoded)
   expect check_earlier_station(base, revised, values, sent) fails :misread_by_earlier_station(at)
 }

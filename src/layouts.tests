@@ -1,4 +1,5 @@
-fn nibble(
+// A slot for a reading of four bits.
+fn slot_at(
   name: Name,
   offset: Offset,
   period: Period,
@@ -40,63 +41,63 @@ test "codes may count from below the range, and the values down there are still 
 }
 
 test "readings may have the same bits only in different frames" {
-  _ = Layout.checked(12, 6, [nibble("a", 3, 2, 0), nibble("b", 3, 2, 1), nibble("c", 7, 1, 0)])
+  _ = Layout.checked(12, 6, [slot_at("a", 3, 2, 0), slot_at("b", 3, 2, 1), slot_at("c", 7, 1, 0)])
 
   // These two meet only on turn 4, and only in bit 6.
-  expect Layout.checked(12, 6, [nibble("a", 3, 2, 0), nibble("b", 6, 3, 1)]) fails :overlap(
+  expect Layout.checked(12, 6, [slot_at("a", 3, 2, 0), slot_at("b", 6, 3, 1)]) fails :overlap(
     "a",
     "b",
   )
 }
 
 test "a reading has to lie between the counter and the frame's end" {
-  _ = Layout.checked(8, 4, [nibble("a", each(2, 4), 1, 0)])
-  expect Layout.checked(8, 4, [nibble("a", each(1, 5), 1, 0)]) fails :misplaced("a")
+  _ = Layout.checked(8, 4, [slot_at("a", each(2, 4), 1, 0)])
+  expect Layout.checked(8, 4, [slot_at("a", each(1, 5), 1, 0)]) fails :misplaced("a")
   expect Layout.checked(1, 3, []) fails :no_room_for_counter
 }
 
 test "the gap across the cycle's end counts" {
   // Turns 1, 5 and 9 leave a gap of 2 at the end, but turns 3 and 7 leave one of 6.
-  _ = Layout.checked(8, 10, [nibble("a", 4, 4, 1, interval: 4)])
-  _ = Layout.checked(8, 10, [nibble("a", 4, 4, 3, interval: 6)])
-  expect Layout.checked(8, 10, [nibble("a", 4, 4, 3, interval: 5)]) fails :late("a")
+  _ = Layout.checked(8, 10, [slot_at("a", 4, 4, 1, interval: 4)])
+  _ = Layout.checked(8, 10, [slot_at("a", 4, 4, 3, interval: 6)])
+  expect Layout.checked(8, 10, [slot_at("a", 4, 4, 3, interval: 5)]) fails :late("a")
 }
 
 test "a reading whose turn never comes is late" {
-  expect Layout.checked(8, 4, [nibble("a", 4, 8, 5, interval: Int.max_value())]) fails :late("a")
-  expect Layout.checked(8, 4, [nibble("a", 4, 2, 2)]) fails :late("a")
+  expect Layout.checked(8, 4, [slot_at("a", 4, 8, 5, interval: Int.max_value())]) fails :late("a")
+  expect Layout.checked(8, 4, [slot_at("a", 4, 2, 2)]) fails :late("a")
 }
 
 test "a group's readings are in just the same frames" {
-  x = nibble("x", 2, 2, 0, group: "imu")
-  _ = Layout.checked(16, 4, [x, nibble("y", 9, 2, 0, group: "imu")])
-  _ = Layout.checked(16, 4, [x, nibble("y", 9, 2, 1, group: "sun")])
-  expect Layout.checked(16, 4, [x, nibble("y", 9, each(1, 4), 0, group: "imu")]) fails :separated(
+  x = slot_at("x", 2, 2, 0, group: "imu")
+  _ = Layout.checked(16, 4, [x, slot_at("y", 9, 2, 0, group: "imu")])
+  _ = Layout.checked(16, 4, [x, slot_at("y", 9, 2, 1, group: "sun")])
+  expect Layout.checked(16, 4, [x, slot_at("y", 9, each(1, 4), 0, group: "imu")]) fails :separated(
     "x",
     "y",
   )
 }
 
 test "two readings can't have one name" {
-  expect Layout.checked(8, 1, [nibble("a", 0, 1, 0), nibble("a", 4, 1, 0)]) fails :repeated("a")
+  expect Layout.checked(8, 1, [slot_at("a", 0, 1, 0), slot_at("a", 4, 1, 0)]) fails :repeated("a")
 }
 
 test "no reading may use a retired bit in its turns, even under the old name" {
   name: Name = each("a", "b")
-  retired = nibble("a", 3, 2, 0)
-  _ = Layout.checked(12, 6, [nibble(name, 3, 2, 1), nibble("c", 7, 1, 0)], [retired])
-  expect Layout.checked(12, 6, [nibble(name, 6, 3, 1)], [retired]) fails :uses_retired(name, "a")
+  retired = slot_at("a", 3, 2, 0)
+  _ = Layout.checked(12, 6, [slot_at(name, 3, 2, 1), slot_at("c", 7, 1, 0)], [retired])
+  expect Layout.checked(12, 6, [slot_at(name, 6, 3, 1)], [retired]) fails :uses_retired(name, "a")
 }
 
 test "a retired place lies between the counter and the frame's end, and not on another" {
-  _ = Layout.checked(10, 4, [], [nibble("a", 2, 1, 0), nibble("a", 6, 1, 0)])
-  expect Layout.checked(10, 4, [], [nibble("a", each(1, 7), 1, 0)]) fails :retired_misplaced("a")
+  _ = Layout.checked(10, 4, [], [slot_at("a", 2, 1, 0), slot_at("a", 6, 1, 0)])
+  expect Layout.checked(10, 4, [], [slot_at("a", each(1, 7), 1, 0)]) fails :retired_misplaced("a")
 
-  crossing = [nibble("a", 2, 1, 0), nibble("b", 5, 4, 3)]
+  crossing = [slot_at("a", 2, 1, 0), slot_at("b", 5, 4, 3)]
   expect Layout.checked(10, 4, [], crossing) fails :retired_overlap("a", "b")
 }
 
 test "a retired place has no interval or group to keep" {
-  retired = nibble("y", 2, 4, 1, interval: 1, group: "imu")
-  expect Layout.checked(8, 4, [nibble("x", 2, 2, 0, group: "imu")], [retired]) succeeds
+  retired = slot_at("y", 2, 4, 1, interval: 1, group: "imu")
+  expect Layout.checked(8, 4, [slot_at("x", 2, 2, 0, group: "imu")], [retired]) succeeds
 }

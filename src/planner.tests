@@ -2,11 +2,8 @@ import random
 import ./c_tables { c_table }
 import ./cross_check
 import ./legacy { Legacy }
+import ./reading_helpers { reading }
 import ./samples
-
-fn reading(name: Name, width: Int, interval: Int, group: Name? = none) -> Reading {
-  Reading { name, width, interval, low: -1, high: (1 << width) - 3, group }
-}
 
 fn planned(wanted: [Reading], frame_bits: FrameBits) -> Layout {
   plan(wanted, frame_bits) else panic("no layout was found")

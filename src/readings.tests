@@ -1,4 +1,4 @@
-import ./notes { Note }
+import ./quoting_helpers { Note, first_wrong_line, refused_line, with_notes }
 
 const header = "name,width,interval,low,high,group\n"
 
@@ -59,9 +59,9 @@ test "a misspelled group column doesn't silently break up the groups" {
 
 test "whatever the notes, each line is a reading, or the first wrong line is named" {
   column = [each(Note.all), each(Note.all), each(Note.all), each(Note.all)]
-  for text in notes.files([header.trim(), "a,2,1,0,1,", "b,2,1,0,1,", "c,2,1,0,1,"], column) {
-    if notes.first_wrong_line(column) is some(wrong) {
-      expect notes.refused_line(() => { _ = parse(text) }) == wrong
+  for text in with_notes([header.trim(), "a,2,1,0,1,", "b,2,1,0,1,", "c,2,1,0,1,"], column) {
+    if first_wrong_line(column) is some(wrong) {
+      expect refused_line(() => { _ = parse(text) }) == wrong
     } else {
       expect parse(text).map(reading => reading.name) == ["a", "b", "c"]
     }

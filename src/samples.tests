@@ -1,5 +1,5 @@
 import ./layouts { Slot }
-import ./notes { Note }
+import ./quoting_helpers { Note, first_wrong_line, refused_line, with_notes }
 
 fn values_sent(low: Int, high: Int) -> List<Int> {
   reading = Reading { name: "a", width: 4, interval: 3, low, high }
@@ -90,9 +90,9 @@ test "a missing value is named before a later row that isn't valid CSV" {
 
 test "whatever the notes, each line is a sample, or the first wrong line is named" {
   column = [each(Note.all), each(Note.all), each(Note.all), each(Note.all)]
-  for text in notes.files(["a,b", "1,2", "3,4", "5,6"], column) {
-    if notes.first_wrong_line(column) is some(wrong) {
-      expect notes.refused_line(() => { _ = from_csv(a_and_b(), text) }) == wrong
+  for text in with_notes(["a,b", "1,2", "3,4", "5,6"], column) {
+    if first_wrong_line(column) is some(wrong) {
+      expect refused_line(() => { _ = from_csv(a_and_b(), text) }) == wrong
     } else {
       expect from_csv(a_and_b(), text) == [[1, 2], [3, 4], [5, 6]]
     }

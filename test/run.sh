@@ -3,9 +3,19 @@
 set -eu
 project=$(dirname "$0")/..
 
-build_station() {
+# Prints what a plain C station, built with the table of the folder $1, reads on standard input.
+station() {
   "${CC:-cc}" -std=c99 -Wall -Wextra -Werror -I"$project/legacy" -o station \
-    "$project/test/station.c" "$project/legacy/decoder.c" "$1"
+    "$project/test/station.c" "$project/legacy/decoder.c" "$1/layout.c"
+  ./station
+}
+
+# In the frames $3, a station with the table of the folder $1 has to show just what `decode` does
+# with the layout of the folder $2.
+expect_same_values() {
+  station "$1" < "$3" > heard
+  "$PROGRAM" decode "$2/layout.json" "$3" > decoded
+  cmp heard decoded
 }
 
 # Tries each file in the folder $1.
@@ -16,46 +26,17 @@ try_folder() {
   "$PROGRAM" table "$1/layout.json" > table
   cmp table "$1/layout.c"
 
-  build_station "$1/layout.c"
-  ./station < "$1/frames.hex" > heard
-  "$PROGRAM" decode "$1/layout.json" "$1/frames.hex" > decoded
-  cmp heard decoded
+  expect_same_values "$1" "$1" "$1/frames.hex"
 }
 
-# Plans the readings $1 in $2 bits into the folder $3, and tries that.
+# Plans the readings $1 in $2 bits into the folder $3, and tries that. What `plan` printed is left
+# in $3.report.
 plan_and_try() {
-  "$PROGRAM" plan "$1" --frame-bits "$2" --out "$3" > report
-  grep -q 'The old decoder read back all' report
-  grep -q 'both encoders gave the same bytes' report
+  "$PROGRAM" plan "$1" --frame-bits "$2" --out "$3" > "$3.report"
+  grep -q 'The old decoder read back all' "$3.report"
+  grep -q 'both encoders gave the same bytes' "$3.report"
   try_folder "$3"
 }
-
-plan_and_try "$project/examples/readings.csv" 64 flight
-
-# A long run loses no row and no frame. The samples are whole cycles, so their frames repeat too.
-repeat() { awk '{ line[NR] = $0 } END { for (n = 0; n < 100000; n++) print line[n % NR + 1] }'; }
-{ head -n 1 flight/samples.csv; tail -n +2 flight/samples.csv | repeat; } > long.csv
-"$PROGRAM" encode flight/layout.json long.csv > long.hex
-repeat < flight/frames.hex | cmp - long.hex
-./station < long.hex > heard
-"$PROGRAM" decode flight/layout.json long.hex > decoded
-cmp heard decoded
-
-# The same readings always give the same files.
-"$PROGRAM" plan "$project/examples/readings.csv" --frame-bits 64 --out again > /dev/null
-diff -r flight again
-
-# Earlier versions gave the example this very table.
-test "$(cksum < flight/layout.c)" = '803515026 1195'
-
-# Once a sensor is dropped, a station that wasn't rebuilt shows it as flagged, and the rest as before.
-grep -v '^temp_camera,' "$project/examples/readings.csv" > fewer.csv
-"$PROGRAM" revise flight/layout.json fewer.csv --out revised > report
-test "$(grep -c ',kept$' report)" = 22
-try_folder revised
-build_station flight/layout.c
-./station < flight/frames.hex | sed 's/,temp_camera,.*/,temp_camera,out_of_range/' > expected
-"$PROGRAM" encode revised/layout.json flight/samples.csv | ./station | cmp - expected
 
 # Prints the readings $1, with one value taken off each end of every range that has three or more.
 narrow() {
@@ -73,10 +54,34 @@ narrow_and_try() {
   "$PROGRAM" revise "$1/layout.json" narrower.csv --out "$1_narrowed" > report
   test "$(grep -c ',narrowed$' report)" = "$3"
   try_folder "$1_narrowed"
-  build_station "$1/layout.c"
-  ./station < "$1_narrowed/frames.hex" | cmp - decoded
+  expect_same_values "$1" "$1_narrowed" "$1_narrowed/frames.hex"
 }
 
+plan_and_try "$project/examples/readings.csv" 64 flight
+
+# A long run loses no row and no frame. The samples are whole cycles, so their frames repeat too.
+repeat() { awk '{ line[NR] = $0 } END { for (n = 0; n < 100000; n++) print line[n % NR + 1] }'; }
+{ head -n 1 flight/samples.csv; tail -n +2 flight/samples.csv | repeat; } > long.csv
+"$PROGRAM" encode flight/layout.json long.csv > long.hex
+repeat < flight/frames.hex | cmp - long.hex
+expect_same_values flight flight long.hex
+
+# The same readings always give the same files.
+"$PROGRAM" plan "$project/examples/readings.csv" --frame-bits 64 --out again > /dev/null
+diff -r flight again
+
+# Earlier versions gave the example this very table.
+test "$(cksum < flight/layout.c)" = '803515026 1195'
+
+# Once a sensor is dropped, a station that wasn't rebuilt shows it as flagged, and the rest as before.
+grep -v '^temp_camera,' "$project/examples/readings.csv" > fewer.csv
+"$PROGRAM" revise flight/layout.json fewer.csv --out revised > report
+test "$(grep -c ',kept$' report)" = 22
+try_folder revised
+station flight < flight/frames.hex | sed 's/,temp_camera,.*/,temp_camera,out_of_range/' > expected
+"$PROGRAM" encode revised/layout.json flight/samples.csv | station flight | cmp - expected
+
+# A station that wasn't rebuilt still reads narrowed ranges.
 narrow_and_try flight "$project/examples/readings.csv" 22
 
 # Expects encode to refuse the folder `edited`, even through a link, with $1 in its message.
@@ -102,8 +107,7 @@ expect_refusal "it doesn't match"
 
 # From another folder, since the limits have to let a table be read wherever it is.
 (cd flight && "$PROGRAM" encode ../edited/layout.json ../battery.csv) > encoded
-build_station edited/layout.c
-./station < encoded | grep -qx '1,0,battery_mv,7400'
+station edited < encoded | grep -qx '1,0,battery_mv,7400'
 
 # It's accepted through a link too, and from a pipe, whose name is a link that leads to no path.
 "$PROGRAM" encode current.json battery.csv | cmp - encoded
@@ -129,7 +133,7 @@ plan_and_try six.csv 35 six
   seq 1024 | sed 's/.*/slow&,32,256,-2147483648,2147483646,/'
 } > large.csv
 plan_and_try large.csv 2048 large
-grep -q 'A cycle is 256 frames' report
+grep -q 'A cycle is 256 frames' large.report
 narrow_and_try large large.csv 1084
 
 # Half of the slow ones are dropped. New ones need every bit of their places, so those have to be

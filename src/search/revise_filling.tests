@@ -1,11 +1,7 @@
 import random
 import ../layouts { Layout }
 import ../planner
-import ../readings { Name }
-
-fn reading(name: Name, width: Int, interval: Int, group: Name? = none) -> Reading {
-  Reading { name, width, interval, low: 0, high: 0, group }
-}
+import ../reading_helpers { reading }
 
 fn alone(wanted: Reading) -> Request { Request { readings: [wanted], turns: none } }
 
@@ -132,7 +128,7 @@ test "any few readings that are taken out of the example's layout find places ag
     groups = removed.map(slot => slot.reading).group_by(each => each.group else each.name)
     requests = groups.values().map(members => {
       leader = left.first_where(slot => slot.reading.is_sampled_with(members[0]))
-      turns = leader.map(slot => Turns { period: slot.period, phase: slot.phase })
+      turns = leader.map(slot => Turns.of(slot))
       Request { readings: members, turns }
     })
 

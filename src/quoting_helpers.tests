@@ -1,4 +1,5 @@
-// Adds a column of notes to a CSV file, for the tests of samples and of readings.
+// Helpers for the tests of samples and of readings. They give a CSV file a column of notes, some of
+// which are wrongly quoted.
 import csv
 
 pub table Note | written: Str | is_whole: Bool {
@@ -10,7 +11,7 @@ pub table Note | written: Str | is_whole: Bool {
 }
 
 // Returns these lines with their notes first or last, and with each way to end lines.
-pub fn files(lines: [Str], column: [Note]) -> List<Text> {
+pub fn with_notes(lines: [Str], column: [Note]) -> List<Text> {
   first = List.filled_by(lines.size, i => "{column[i].written},{lines[i]}")
   last = List.filled_by(lines.size, i => "{lines[i]},{column[i].written}")
   var texts = List<Text>()
