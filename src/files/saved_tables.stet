@@ -37,6 +37,7 @@ fn load_layout(layout_file: cli.File) -> Layout {
 
   // These, and the like ones below, make the rules about `is_input` far quicker to prove.
   claim before io.read(path, _) { is_saved_table(path, layout_file) }
+  claim before io.read_text(path, _) { path == layout_file.path() }
   claim before io.real_path(path) { path == layout_file.path() }
   claim before io.stat_no_follow(path) {
     path == layout_file.path() or is_saved_table(path, layout_file)
