@@ -20,6 +20,7 @@ None.
 ## Other rules
 ### Planning
 - `plan` takes the shortest cycle that its first search can fit, and only if there's none, the shortest that its second can.
+- A reading has one position, one period and one phase. A group comes as often as its most urgent reading needs.
 - The same readings and frame size always give the same layout. Another version of `beacon` may choose differently, so keep the saved folder.
 - `plan` and `revise` only write to a folder that's new or empty, since an old one may hold the layout that's in orbit.
 - `plan` and `revise` refuse an empty list or a repeated name before they look for room. A line that can't be read, as with an open quote, is reported before a repeated name. A group with one reading only gets a warning.
