@@ -228,9 +228,5 @@ pub fn compare_encoders(samples: [Sample]) {
   }
 
   // In the first cycle, a frame's number is its turn.
-  prove every turn in 0..layout.cycle { agreed_on_turn(layout, turn) } by {
-    prove turn % layout.cycle == turn
-    prove old_encoder_gave(ours[turn], turn, samples[turn])
-    prove frames.is_encoding(ours[turn], layout, turn, samples[turn])
-  }
+  prove every turn in 0..layout.cycle { agreed_on_turn(layout, turn) }
 }
